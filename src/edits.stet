@@ -1,0 +1,24 @@
+// What devices exchange. An edit names cells of the sheet and never spots on a screen, so it means
+// the same on every device, however that device has turned or cropped the picture.
+import ./geometry { Cell, Frame, Orientation }
+
+pub type DeviceId = Size
+
+// Identifies an edit, and ranks it: where two edits compete, the greater stamp wins.
+pub data Stamp {
+  time: Size,  // A Lamport time, greater than that of every edit that the author had seen.
+  author: DeviceId,
+  number: Size,  // Each author counts its own edits from 1.
+}
+
+pub Stamp is Ordered
+
+pub type Ink = blank | filled
+
+pub type Change =
+  // A fill travels as a stroke over the cells that it covered, and is never flooded again.
+  | stroke(ink: Ink, cells: Frozen<List<Cell>>)
+  | orient(Orientation)
+  | reframe(Frame)
+
+pub data Edit { stamp: Stamp, change: Change }

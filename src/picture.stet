@@ -1,0 +1,68 @@
+// The merge rule. Each cell, the orientation and the frame keeps what the edit with the greatest
+// stamp gave it, so neither the order of edits nor their repetition matters.
+import ./edits { Edit, Ink, Stamp }
+import ./geometry { Cell, Frame, Orientation, View }
+
+// What a stroke left on a cell. An erased cell keeps a mark, so that older paint can't come back.
+pub data Mark { ink: Ink, stamp: Stamp }
+
+pub type Picture {
+  pub readonly marks: Map<Cell, Mark> = Map(),
+  pub readonly view: View,
+  oriented_by: Stamp? = none,
+  framed_by: Stamp? = none,
+}
+
+pub fn Picture.new(frame: Frame) -> Picture {
+  Picture { view: View { frame, orientation: Orientation {} } }
+}
+
+pub fn Picture.ink_at(self, cell: Cell) -> Ink { @marks.get(cell)?.ink else :blank }
+
+fn outranks(stamp: Stamp, holder: Stamp?) -> Bool {
+  if holder is some(held) { stamp > held } else { true }
+}
+
+pub fn Picture.apply(edit self, next: Edit) {
+  // Turns and crops leave all paint alone, hidden or not.
+  claim if next.change is not :stroke(_, _) { identical(@marks, old @marks) }
+  claim if next.change is not :orient(_) { @view.orientation == old @view.orientation }
+  claim if next.change is not :reframe(_) { @view.frame == old @view.frame }
+
+  // Whatever the view, a stroke marks its own cells and no others, unless a later one holds them.
+  claim if next.change is :stroke(ink, cells) {
+    every cell: Cell {
+      if cells.has(cell) and outranks(next.stamp, (old @marks).get(cell)?.stamp) {
+        @marks.get(cell) == Mark { ink, stamp: next.stamp }
+      } else {
+        @marks.get(cell) == (old @marks).get(cell)
+      }
+    }
+  }
+
+  match next.change {
+    :stroke(ink, cells) => lay_mark(edit @marks, cells.value, Mark { ink, stamp: next.stamp })
+    :orient(orientation) => if outranks(next.stamp, @oriented_by) {
+      @view.orientation = orientation
+      @oriented_by = next.stamp
+    }
+    :reframe(frame) => if outranks(next.stamp, @framed_by) {
+      @view.frame = frame
+      @framed_by = next.stamp
+    }
+  }
+}
+
+fn lay_mark(edit marks: Map<Cell, Mark>, cells: [Cell], mark: Mark) {
+  for at, cell in cells {
+    invariant every other: Cell {
+      if cells[..at].has(other) and outranks(mark.stamp, (old marks).get(other)?.stamp) {
+        marks.get(other) == mark
+      } else {
+        marks.get(other) == (old marks).get(other)
+      }
+    }
+
+    if outranks(mark.stamp, marks.get(cell)?.stamp) { marks[cell] = mark }
+  }
+}
