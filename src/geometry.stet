@@ -29,6 +29,25 @@ pub fn Frame.has(self, cell: Cell) -> Bool {
   @left <= cell.x <= @right and @top <= cell.y <= @bottom
 }
 
+pub fn Frame.cells(self) -> List<Cell> {
+  claim every cell: Cell { result.has(cell) == @has(cell) }
+
+  var cells = List<Cell>()
+  for y in @top..@bottom + 1 {
+    invariant every cell: Cell { cells.has(cell) == (@has(cell) and cell.y < y) }
+
+    for x in @left..@right + 1 {
+      invariant every cell: Cell {
+        cells.has(cell) == (@has(cell) and (cell.y < y or (cell.y == y and cell.x < x)))
+      }
+
+      cells.push(Cell { x, y })
+    }
+  }
+
+  cells
+}
+
 // One of the eight ways to hold the sheet. Its axes are reversed first, and then swapped.
 pub data Orientation {
   reverses_x: Bool = false,

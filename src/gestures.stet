@@ -1,0 +1,99 @@
+// Translates what the artist does on a screen into a change to the sheet.
+import ./edits { Change, Ink }
+import ./flood
+import ./geometry { Cell, Frame, Side, Spot, Turn, View }
+import ./picture { Picture }
+
+// A rectangle of the screen, by any two opposite corners.
+pub data Block { from: Spot, to: Spot }
+
+pub type Gesture =
+  | draw(ink: Ink, blocks: List<Block>)
+  | flood(ink: Ink, start: Spot)
+  | turn(Turn)
+  | crop(Block)                        // It may reach past the screen's edges, to grow the frame.
+  | resize(rows: Side, columns: Side)  // The screen's top left corner stays where it is.
+
+pub table Refusal | message: Str {
+  not_visible     | "that's outside the picture that this device shows"
+  off_the_sheet   | "that's over a billion cells from where the picture began"
+}
+
+pub spec fn Block.has(self, spot: Spot) -> Bool {
+  min(@from.row, @to.row) <= spot.row <= max(@from.row, @to.row)
+    and min(@from.column, @to.column) <= spot.column <= max(@from.column, @to.column)
+}
+
+pub fn translate(gesture: Gesture, seen: Picture) -> Change {
+  // A stroke has exactly the cells that were under it, and is only refused if it leaves the screen.
+  claim if gesture is :draw(ink, blocks) {
+    succeeds
+        == (every block in blocks { seen.view.shows(block.from) and seen.view.shows(block.to) })
+      and if succeeds {
+        result is :stroke(laid, cells) and laid == ink and are_under(cells.value, blocks, seen.view)
+      }
+  }
+
+  // A fill has exactly the region that its author saw.
+  claim if gesture is :flood(ink, spot) {
+    succeeds == seen.view.shows(spot)
+      and if succeeds {
+        result is :stroke(laid, cells)
+          and laid == ink
+          and seen.view.cell_at(spot) is some(start)
+          and cells.value == flood.region(seen, start)
+      }
+  }
+
+  claim if gesture is :turn(turn) {
+    succeeds and result == :orient(seen.view.orientation.turned(turn))
+  }
+
+  claim if succeeds and gesture is :crop(_) | :resize(_, _) { result is :reframe(_) }
+
+  match gesture {
+    :draw(ink, blocks) => :stroke(ink, Frozen.of(cells_under(blocks, seen.view)))
+    :flood(ink, spot) => {
+      if not seen.view.shows(spot) { fail Refusal.not_visible }
+      :stroke(ink, Frozen.of(flood.region(seen, cell_under(spot, seen.view))))
+    }
+    :turn(turn) => :orient(seen.view.orientation.turned(turn))
+    :crop(block) => :reframe(frame_under(block, seen.view))
+    :resize(rows, columns) => {
+      block = Block { from: Spot { row: 1, column: 1 }, to: Spot { row: rows, column: columns } }
+      :reframe(frame_under(block, seen.view))
+    }
+  }
+}
+
+pub spec fn are_under(cells: [Cell], blocks: [Block], view: View) -> Bool {
+  every cell: Cell {
+    cells.has(cell) == any block in blocks { block.has(view.spot_of(cell)) }
+  }
+}
+
+fn cell_under(spot: Spot, view: View) -> Cell { view.cell_at(spot) else fail Refusal.off_the_sheet }
+
+fn frame_under(block: Block, view: View) -> Frame {
+  claim if view.shows(block.from) and view.shows(block.to) { succeeds }
+  claim if succeeds {
+    every cell: Cell { result.has(cell) == block.has(view.spot_of(cell)) }
+  }
+
+  Frame.between(cell_under(block.from, view), cell_under(block.to, view))
+}
+
+fn cells_under(blocks: [Block], view: View) -> List<Cell> {
+  claim succeeds == every block in blocks { view.shows(block.from) and view.shows(block.to) }
+  claim if succeeds { are_under(result, blocks, view) }
+
+  var cells = List<Cell>()
+  for at, block in blocks {
+    invariant are_under(cells, blocks[..at], view)
+
+    if not view.shows(block.from) or not view.shows(block.to) { fail Refusal.not_visible }
+    cells.append(frame_under(block, view).cells())
+  }
+
+  cells
+}

@@ -1,0 +1,35 @@
+import ./geometry { Position, reach }
+import ./sketches { edit_at, sketch }
+
+fn span(from: (Position, Position), to: (Position, Position)) -> Block {
+  Block { from: Spot { row: from.0, column: from.1 }, to: Spot { row: to.0, column: to.1 } }
+}
+
+// Two rows of three, which show as three rows of two.
+fn rotated() -> Picture {
+  var seen = sketch(["...", "..."])
+  seen.apply(edit_at(2, translate(:turn(:rotate_right), seen)))
+  seen
+}
+
+test "the top row of a rotated picture is the left column of the sheet" {
+  top_row = each(span((1, 1), (1, 2)), span((1, 2), (1, 1)))
+  expect translate(:draw(:filled, [top_row]), rotated())
+    == :stroke(:filled, Frozen.of([Cell { x: 1, y: 1 }, Cell { x: 1, y: 2 }]))
+}
+
+test "a resize keeps the corner that's at the top left of the screen" {
+  expect translate(:resize(1, 4), rotated())
+    == :reframe(Frame { left: 1, top: -1, right: 1, bottom: 2 })
+}
+
+test "a crop can grow the frame, as far as the sheet reaches" {
+  expect translate(:crop(span((0, 0), (2, 2))), sketch(["."]))
+    == :reframe(Frame { left: 0, top: 0, right: 2, bottom: 2 })
+  expect translate(:crop(span((1, 1), (1, reach + 1))), sketch(["."])) fails :off_the_sheet
+}
+
+test "nobody paints what they can't see" {
+  expect translate(:draw(:filled, [span((1, 1), (1, 3))]), rotated()) fails :not_visible
+  expect translate(:flood(:filled, Spot { row: 0, column: 1 }), rotated()) fails :not_visible
+}
