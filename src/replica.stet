@@ -1,0 +1,52 @@
+// One device's copy of the drawing: the edits that it knows, and the picture that they make.
+import ./edits { Change, DeviceId, Edit, Stamp }
+import ./geometry { Frame }
+import ./picture { Picture }
+
+// A version vector: how many edits a replica has from each author. They're always the first ones.
+pub data Version { counts: Map<DeviceId, Size> = Map() }
+
+pub fn Version.count_from(self, author: DeviceId) -> Size { @counts.get(author) else 0 }
+
+pub type Replica {
+  pub readonly log: List<Edit> = [],  // In the order that they were accepted.
+  pub readonly version: Version = Version {},
+  pub readonly picture: Picture,
+  clock: Size = 0,
+}
+  claim every known in @log { known.stamp.time <= @clock }
+
+pub fn Replica.new(canvas: Frame) -> Replica { Replica { picture: Picture(canvas) } }
+
+// Makes an edit of this device's own.
+pub fn Replica.record(edit self, author: DeviceId, take change: Change) {
+  claim @log.size == old @log.size + 1 and (old @log).is_prefix_of(@log)
+  claim @log[@log.size - 1].change == old change
+
+  // It beats every edit that its author had seen.
+  claim every known in old @log { known.stamp < @log[@log.size - 1].stamp }
+
+  stamp = Stamp { time: @clock + 1, author, number: @version.count_from(author) + 1 }
+  @accept(Edit { stamp, change })
+}
+
+// Takes an edit only if it's the next from its author. An earlier one is a duplicate, and a later
+// one will be sent again, since this replica's version doesn't count it.
+pub fn Replica.accept(edit self, next: Edit) {
+  claim @log == if (old self).awaits(next.stamp) { old @log + [next] } else { old @log }
+
+  if not @awaits(next.stamp) { return }
+  @picture.apply(next)
+  @version.counts[next.stamp.author] = next.stamp.number
+  @clock = max(@clock, next.stamp.time)
+  @log.push(next)
+}
+
+fn Replica.awaits(self, stamp: Stamp) -> Bool {
+  stamp.number == @version.count_from(stamp.author) + 1
+}
+
+// Returns what a peer lacks, in an order that it can accept.
+pub fn Replica.edits_beyond(self, theirs: Version) -> List<Edit> {
+  @log.filter(known => known.stamp.number > theirs.count_from(known.stamp.author))
+}

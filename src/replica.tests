@@ -1,0 +1,25 @@
+import ./edits { Ink }
+import ./geometry { Cell }
+
+const corner = Cell { x: 1, y: 1 }
+
+fn dab(ink: Ink) -> Change { :stroke(ink, Frozen.of([corner])) }
+fn empty() -> Replica { Replica(Frame.of_size(2, 2)) }
+
+test "a duplicate is ignored, and an edit that comes too soon is asked for again" {
+  var phone = empty(), tablet = empty()
+  for _ in 0..3 { phone.record(0, dab(:filled)) }
+  for at in [0, 0, 2] { tablet.accept(phone.log[at]) }
+  expect tablet.log == phone.log[..1]
+  expect phone.edits_beyond(tablet.version) == phone.log[1..]
+}
+
+test "a device's first edit beats the many that it has received" {
+  var phone = empty(), tablet = empty()
+  for _ in 0..3 { tablet.record(1, dab(:filled)) }
+  for next in tablet.log { phone.accept(next) }
+  phone.record(0, dab(:blank))
+  for next in phone.edits_beyond(tablet.version) { tablet.accept(next) }
+  expect tablet.picture.ink_at(corner) == :blank
+  expect tablet.picture == phone.picture
+}
