@@ -66,3 +66,45 @@ fn lay_mark(edit marks: Map<Cell, Mark>, cells: [Cell], mark: Mark) {
     if outranks(mark.stamp, marks.get(cell)?.stamp) { marks[cell] = mark }
   }
 }
+
+// What a picture should be once it has a log's edits. Nothing here depends on the log's order.
+pub spec fn Picture.is_merge_of(self, canvas: Frame, log: [Edit]) -> Bool {
+  (every known in log { @has_absorbed(known) })
+    and (every cell, mark in @marks {
+      any known in log { lays(known, cell, mark) }
+    })
+    and @has_orientation_from(log)
+    and @has_frame_from(canvas, log)
+}
+
+// All that the edit touches is held by it or by a later edit.
+pub spec fn Picture.has_absorbed(self, known: Edit) -> Bool {
+  match known.change {
+    :stroke(_, cells) => every cell in cells.value {
+      not outranks(known.stamp, @marks.get(cell)?.stamp)
+    }
+    :orient(_) => not outranks(known.stamp, @oriented_by)
+    :reframe(_) => not outranks(known.stamp, @framed_by)
+  }
+}
+
+pub spec fn lays(known: Edit, cell: Cell, mark: Mark) -> Bool {
+  known.stamp == mark.stamp
+    and known.change is :stroke(ink, cells)
+    and ink == mark.ink
+    and cells.has(cell)
+}
+
+pub spec fn Picture.has_orientation_from(self, log: [Edit]) -> Bool {
+  stamp = @oriented_by else return @view.orientation == Orientation {}
+  any known in log {
+    known.stamp == stamp and known.change == :orient(@view.orientation)
+  }
+}
+
+pub spec fn Picture.has_frame_from(self, canvas: Frame, log: [Edit]) -> Bool {
+  stamp = @framed_by else return @view.frame == canvas
+  any known in log {
+    known.stamp == stamp and known.change == :reframe(@view.frame)
+  }
+}

@@ -1,6 +1,6 @@
 // One device's copy of the drawing: the edits that it knows, and the picture that they make.
 import ./edits { Change, DeviceId, Edit, Stamp }
-import ./geometry { Frame }
+import ./geometry { Cell, Frame }
 import ./picture { Picture }
 
 // A version vector: how many edits a replica has from each author. They're always the first ones.
@@ -9,14 +9,24 @@ pub data Version { counts: Map<DeviceId, Size> = Map() }
 pub fn Version.count_from(self, author: DeviceId) -> Size { @counts.get(author) else 0 }
 
 pub type Replica {
+  pub readonly canvas: Frame,         // The blank frame that every device began with.
   pub readonly log: List<Edit> = [],  // In the order that they were accepted.
   pub readonly version: Version = Version {},
   pub readonly picture: Picture,
   clock: Size = 0,
 }
   claim every known in @log { known.stamp.time <= @clock }
+  claim every known in @log {
+    known.stamp.number <= @version.count_from(known.stamp.author)
+  }
+  claim every one in @log {
+    every other in @log {
+      if one.stamp == other.stamp { one == other }
+    }
+  }
+  claim @picture.is_merge_of(@canvas, @log)
 
-pub fn Replica.new(canvas: Frame) -> Replica { Replica { picture: Picture(canvas) } }
+pub fn Replica.new(canvas: Frame) -> Replica { Replica { canvas, picture: Picture(canvas) } }
 
 // Makes an edit of this device's own.
 pub fn Replica.record(edit self, author: DeviceId, take change: Change) {
@@ -49,4 +59,14 @@ fn Replica.awaits(self, stamp: Stamp) -> Bool {
 // Returns what a peer lacks, in an order that it can accept.
 pub fn Replica.edits_beyond(self, theirs: Version) -> List<Edit> {
   @log.filter(known => known.stamp.number > theirs.count_from(known.stamp.author))
+}
+
+// Replicas that have the same edits, in any order, have the same paint, orientation and frame.
+pub proof fn same_edits_make_the_same_picture(a: Replica, b: Replica) {
+  require a.canvas == b.canvas
+  require every known in a.log { b.log.has(known) }
+  require every known in b.log { a.log.has(known) }
+
+  claim a.picture.view == b.picture.view
+  claim every cell: Cell { a.picture.marks.get(cell) == b.picture.marks.get(cell) }
 }
