@@ -24,9 +24,37 @@ pub type Replica {
       if one.stamp == other.stamp { one == other }
     }
   }
+  claim is_numbered(@log)
+  claim every author: DeviceId { @version.count_from(author) == count_by(author, @log) }
   claim @picture.is_merge_of(@canvas, @log)
 
 pub fn Replica.new(canvas: Frame) -> Replica { Replica { canvas, picture: Picture(canvas) } }
+
+// Rebuilds a replica from a log that was saved.
+pub fn Replica.replay(canvas: Frame, log: [Edit]) -> Replica {
+  proved require is_numbered(log)
+  claim result.log == log and result.canvas == canvas
+
+  var rebuilt = Replica(canvas)
+  for at, next in log {
+    invariant rebuilt.log == log[..at] and rebuilt.canvas == canvas
+
+    rebuilt.accept(next)
+  }
+
+  rebuilt
+}
+
+// Each author's edits appear in order, with none missing or repeated.
+pub spec fn is_numbered(log: [Edit]) -> Bool {
+  every at, known in log {
+    known.stamp.number == count_by(known.stamp.author, log[..at]) + 1
+  }
+}
+
+pub spec fn count_by(author: DeviceId, log: [Edit]) -> Int {
+  log.count(known => known.stamp.author == author)
+}
 
 // Makes an edit of this device's own.
 pub fn Replica.record(edit self, author: DeviceId, take change: Change) {
