@@ -13,6 +13,10 @@ pub data Cell { x: Coordinate, y: Coordinate }
 // The top left of the screen is row 1, column 1. Hidden cells have spots too, beyond its edges.
 pub data Spot { row: Position, column: Position }
 
+pub Spot is Shown {
+  fn text(self) -> Text { "{@row},{@column}" }
+}
+
 // A rectangle of the sheet, including its edges.
 pub data Frame { left: Coordinate, top: Coordinate, right: Coordinate, bottom: Coordinate }
   where left <= right and top <= bottom

@@ -7,6 +7,12 @@ import ./picture { Picture }
 // A rectangle of the screen, by any two opposite corners.
 pub data Block { from: Spot, to: Spot }
 
+pub Block is Shown {
+  fn text(self) -> Text {
+    if @from == @to { "{@from}" } else { "{@from}:{@to}" }
+  }
+}
+
 pub type Gesture =
   | draw(ink: Ink, blocks: List<Block>)
   | flood(ink: Ink, start: Spot)

@@ -1,0 +1,112 @@
+// Lays out what the command prints.
+import ./geometry { Spot }
+import ./gestures { Block }
+import ./hidden
+import ./picture { Picture }
+import ./puzzle { Puzzle }
+import ./studio { Device, Studio }
+
+// Each device's picture, clues and hidden strokes, and then how the network has behaved.
+pub fn of_studio(studio: Studio) -> Text {
+  names = studio.devices.map(device => device.name)
+  sections =
+    studio.devices.map(device => heading(device) + of_picture(device.node.replica.picture, names))
+  "{sections.join("\n")}\n{summary(studio)}"
+}
+
+fn heading(device: Device) -> Text {
+  view = device.node.replica.picture.view
+  rows = view.rows().with_noun("row", "rows")
+  columns = view.columns().with_noun("column", "columns")
+  edits = device.node.replica.log.size.with_noun("edit", "edits")
+  state = if not device.is_running {
+    " (crashed)"
+  } else if device.is_online {
+    ""
+  } else {
+    " (offline)"
+  }
+
+  "{device.name}{state}: {rows}, {columns}, {edits}\n"
+}
+
+fn summary(studio: Studio) -> Text {
+  agree = studio.devices.all(
+    device => device.node.replica.picture == studio.devices[0].node.replica.picture
+  )
+  network = studio.network
+  "Tick {network.now}: the replicas {if agree { "agree" } else { "differ" }}. "
+    + "Packets: {network.sent} sent, {network.lost} lost, {network.duplicated} duplicated. "
+    + "Crashes: {studio.crashes}.\n"
+}
+
+fn of_picture(picture: Picture, names: [Text]) -> Text {
+  of_puzzle(Puzzle.of(picture)) + of_hidden_strokes(picture, names)
+}
+
+fn of_puzzle(puzzle: Puzzle) -> Text {
+  labels = puzzle.row_clues.map(clue => numerals(clue).join(" "))
+  stacks = puzzle.column_clues.map(clue => numerals(clue))
+  var margin = 0, width = 0, height = 0
+  for label in labels { margin = max(margin, label.size) }
+  for stack in stacks {
+    height = max(height, stack.size)
+    for numeral in stack { width = max(width, numeral.size) }
+  }
+
+  // A column's clue ends just above the grid, however short it is.
+  var text = ""
+  for above in reverse 1..=height {
+    entries: List<Text> =
+      stacks.map(stack => if above > stack.size { "" } else { stack[stack.size - above] })
+    text.add(table_line(" ".repeat(margin + 2), entries, width))
+  }
+
+  for at, line in puzzle.grid {
+    entries: List<Text> = line.map(ink => if ink is :filled { "#" } else { "." })
+    text.add(table_line("{labels[at].pad_start(margin)} |", entries, width))
+  }
+
+  text
+}
+
+// By custom, an empty line's clue is written as 0.
+fn numerals(clue: [Int]) -> List<Text> {
+  if clue.is_empty() { ["0"] } else { clue.map(length => "{length}") }
+}
+
+fn table_line(label: Str, entries: [Text], width: Int) -> Text {
+  line = "{label} {entries.map(entry => entry.pad_start(width)).join(" ")}"
+  "{line.trim_end()}\n"
+}
+
+fn of_hidden_strokes(picture: Picture, names: [Text]) -> Text {
+  strokes = hidden.strokes(picture)
+  if strokes.is_empty() { return "" }
+  var text = "Outside the crop:\n"
+  for mark in strokes.keys().sorted_by(key => key.stamp) {
+    verb = if mark.ink is :filled { "painted" } else { "erased" }
+    blocks = row_blocks(strokes[mark].map(cell => picture.view.spot_of(cell)))
+    places = blocks.map(block => "{block}").join(" ")
+    text.add("  {names[mark.stamp.author]}'s edit {mark.stamp.number} {verb} {places}\n")
+  }
+
+  text
+}
+
+// Puts the spots in reading order, and joins those that are side by side.
+fn row_blocks(take spots: List<Spot>) -> List<Block> {
+  spots.sort_by(spot => (spot.row, spot.column))
+  var blocks = List<Block>()
+  for spot in spots {
+    if edit blocks.last() is some(last)
+        and last.to.row == spot.row
+        and last.to.column + 1 == spot.column {
+      last.to = spot
+    } else {
+      blocks.push(Block { from: spot, to: spot })
+    }
+  }
+
+  blocks
+}
