@@ -1,0 +1,180 @@
+// Reads the scripts that drive a simulation. README.md lists their commands.
+import ./geometry { Frame, Position, Side, Spot }
+import ./gestures { Block, Gesture }
+import ./network { Faults, Percent, Ticks }
+import ./studio { Action, Event }
+
+pub data Script { canvas: Frame, names: List<Text>, steps: List<Step> }
+pub data Step { line_number: Int, command: Command }
+pub type Command = act(Action) | show
+
+pub data ScriptError { line_number: Int, message: Text }
+
+// What should have been on a line, and what was there.
+pub data Expected { wanted: Text, found: Text }
+
+const keywords: List<Text> = ["canvas", "devices", "faults", "wait", "sync", "show"]
+const canvas_usage = "`canvas ROWS COLUMNS`"
+const devices_usage = "`devices NAME...`"
+
+pub fn parse(text: Str) -> Script {
+  var canvas: Frame? = none, names = List<Text>(), steps = List<Step>()
+  lines = text.lines()
+  for at, line in lines {
+    words = line.cut('#').0.words().list()
+    if words.is_empty() { continue }
+    {
+      if canvas is none {
+        canvas = parse_canvas(words)
+      } else if names.is_empty() {
+        names = parse_names(words)
+      } else {
+        steps.push(Step { line_number: at + 1, command: parse_command(words, names) })
+      }
+    } catch e {
+      fail ScriptError {
+        line_number: at + 1,
+        message: "expected {e.wanted}, but found `{e.found}`",
+      }
+    }
+  }
+
+  if canvas is some(frame) and not names.is_empty() {
+    return Script { canvas: frame, names, steps }
+  }
+
+  missing = if canvas is none { canvas_usage } else { devices_usage }
+  fail ScriptError {
+    line_number: lines.size + 1,
+    message: "expected {missing}, but the script ended",
+  }
+}
+
+fn parse_canvas(words: [Str]) -> Frame {
+  ["canvas", rows, columns] = words
+    else fail Expected { wanted: canvas_usage, found: words.join(" ") }
+  Frame.of_size(parse_side(rows), parse_side(columns))
+}
+
+fn parse_names(words: [Str]) -> List<Text> {
+  ["devices", _, ..] = words else fail Expected { wanted: devices_usage, found: words.join(" ") }
+  var names = List<Text>()
+  for name in words[1..] {
+    if keywords.has(name) or names.has(name) {
+      fail Expected { wanted: "a name that isn't taken", found: name }
+    }
+
+    if name.chars.any(char => char.is_unsafe_to_print()) {
+      fail Expected { wanted: "a printable name", found: name }
+    }
+
+    names.push(name)
+  }
+
+  names
+}
+
+fn parse_command(words: [Str], names: [Text]) -> Command {
+  if words is ["show"] { :show } else { :act(parse_action(words, names)) }
+}
+
+pub fn parse_action(words: [Str], names: [Text]) -> Action {
+  match words {
+    ["sync"] => :sync
+    ["wait", ticks] => :wait(parse_ticks(ticks))
+    ["faults", ..] => :set_faults(parse_faults(words[1..]))
+    [first, ..] if names.find_where(name => name == first) is some(id) =>
+      :on(id, parse_event(words[1..]))
+    else => fail Expected {
+      wanted: "a device's name, `faults`, `wait TICKS`, `sync` or `show`",
+      found: words.join(" "),
+    }
+  }
+}
+
+fn parse_faults(words: [Str]) -> Faults {
+  var faults = Faults { loss: 0, duplicate: 0, delay: 0, crash: 0 }
+  for setting in words.chunks(2) {
+    match setting {
+      ["loss", percent] => faults.loss = parse_percent(percent)
+      ["duplicate", percent] => faults.duplicate = parse_percent(percent)
+      ["crash", percent] => faults.crash = parse_percent(percent)
+      ["delay", ticks] => faults.delay = parse_ticks(ticks)
+      else => fail Expected {
+        wanted: "loss, duplicate, crash or delay, and a number",
+        found: setting.join(" "),
+      }
+    }
+  }
+
+  faults
+}
+
+fn parse_event(words: [Str]) -> Event {
+  match words {
+    ["offline"] => :go_offline
+    ["online"] => :go_online
+    ["crash"] => :crash
+    ["restart"] => :restart
+    else => :perform(parse_gesture(words))
+  }
+}
+
+fn parse_gesture(words: [Str]) -> Gesture {
+  match words {
+    ["paint", _, ..] => :draw(:filled, words[1..].map(parse_block))
+    ["erase", _, ..] => :draw(:blank, words[1..].map(parse_block))
+    ["fill", spot] => :flood(:filled, parse_spot(spot))
+    ["clear", spot] => :flood(:blank, parse_spot(spot))
+    ["flip", "horizontal"] => :turn(:flip_horizontal)
+    ["flip", "vertical"] => :turn(:flip_vertical)
+    ["rotate", "right"] => :turn(:rotate_right)
+    ["rotate", "left"] => :turn(:rotate_left)
+    ["rotate", "half"] => :turn(:rotate_half)
+    ["crop", block] => :crop(parse_block(block))
+    ["resize", rows, columns] => :resize(parse_side(rows), parse_side(columns))
+    else => fail Expected { wanted: gesture_usage(words.first()), found: words.join(" ") }
+  }
+}
+
+table gesture_usage(verb: Str?) -> Str {
+  some("paint")  => "`paint BLOCK...`"
+  some("erase")  => "`erase BLOCK...`"
+  some("fill")   => "`fill ROW,COLUMN`"
+  some("clear")  => "`clear ROW,COLUMN`"
+  some("flip")   => "`flip horizontal|vertical`"
+  some("rotate") => "`rotate right|left|half`"
+  some("crop")   => "`crop ROW,COLUMN:ROW,COLUMN`"
+  some("resize") => "`resize ROWS COLUMNS`"
+  else           => "paint, erase, fill, clear, flip, rotate, crop, resize, offline, online, crash or restart"
+}
+
+fn parse_block(word: Str) -> Block {
+  (from, to) = word.cut(':')
+  Block { from: parse_spot(from), to: parse_spot(to else from) }
+}
+
+fn parse_spot(word: Str) -> Spot {
+  (row, some(column)) = word.cut(',') else fail Expected { wanted: "ROW,COLUMN", found: word }
+  Spot { row: parse_position(row), column: parse_position(column) }
+}
+
+fn parse_position(word: Str) -> Position {
+  if word.to_int() is some(number) and Position.of(number) is some(position) { return position }
+  fail Expected { wanted: "the number of a row or a column", found: word }
+}
+
+fn parse_side(word: Str) -> Side {
+  if word.to_int() is some(number) and Side.of(number) is some(side) { return side }
+  fail Expected { wanted: "a size from 1 to a billion", found: word }
+}
+
+fn parse_percent(word: Str) -> Percent {
+  if word.to_int() is some(number) and Percent.of(number) is some(percent) { return percent }
+  fail Expected { wanted: "a percentage from 0 to 99", found: word }
+}
+
+fn parse_ticks(word: Str) -> Ticks {
+  if word.to_int() is some(number) and Ticks.of(number) is some(ticks) { return ticks }
+  fail Expected { wanted: "from 0 to {Ticks.max_value()} ticks", found: word }
+}

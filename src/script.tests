@@ -1,0 +1,54 @@
+const header = "canvas 2 3\ndevices phone tablet\n"
+
+fn command_on(line: Str) -> Command { parse(header + line).steps[0].command }
+
+fn complaint(text: Str) -> Text {
+  _ = parse(text) catch e { return "{e.line_number}: {e.message}" }
+  "accepted"
+}
+
+test "comments and blank lines are skipped, and still counted" {
+  expect parse("# Ikan\r\n\r\ncanvas 2 3\r\ndevices ponsel # one\r\n  show\r\n") == Script {
+    canvas: Frame.of_size(2, 3),
+    names: ["ponsel"],
+    steps: [Step { line_number: 5, command: :show }],
+  }
+}
+
+test "a stroke takes single spots and blocks" {
+  (a, b) = (Spot { row: 1, column: 2 }, Spot { row: -3, column: 4 })
+  expect command_on("tablet erase 1,2 1,2:-3,4")
+    == :act(:on(1, :perform(:draw(:blank, [Block { from: a, to: a }, Block { from: a, to: b }]))))
+}
+
+test "a fault that isn't named is turned off" {
+  expect command_on("faults delay 7 loss 30")
+    == :act(:set_faults(Faults { loss: 30, duplicate: 0, delay: 7, crash: 0 }))
+}
+
+test "a script begins with its canvas and its devices" {
+  expect complaint("") == "1: expected `canvas ROWS COLUMNS`, but the script ended"
+  expect complaint("canvas 1 1") == "2: expected `devices NAME...`, but the script ended"
+  expect complaint("sync") == "1: expected `canvas ROWS COLUMNS`, but found `sync`"
+  expect complaint("canvas 0 1") == "1: expected a size from 1 to a billion, but found `0`"
+  expect complaint("canvas 1 1\ndevices a a")
+    == "2: expected a name that isn't taken, but found `a`"
+  expect complaint("canvas 1 1\ndevices sync")
+    == "2: expected a name that isn't taken, but found `sync`"
+  expect complaint("canvas 1 1\ndevices \u{1b}c").starts_with("2: expected a printable name")
+}
+
+test "a bad step says what was expected" {
+  (line, wanted) = each(
+    ("laptop crash", "a device's name"),
+    ("phone", "paint, erase"),
+    ("phone paint", "`paint BLOCK...`"),
+    ("phone rotate up", "`rotate right|left|half`"),
+    ("phone crop 1,1:", "ROW,COLUMN"),
+    ("phone fill 1,99999999999", "the number of a row"),
+    ("faults loss 100", "a percentage"),
+    ("faults loss", "loss, duplicate"),
+    ("wait -1", "from 0 to 4294967295 ticks"),
+  )
+  expect complaint(header + line).starts_with("3: expected {wanted}")
+}
