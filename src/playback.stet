@@ -1,0 +1,26 @@
+// Runs a script on a simulated studio.
+import ./gestures { Refusal }
+import ./report
+import ./script { ScriptError }
+import ./studio { Mistake, Studio }
+
+// Prints a report for each `show`, and one at the end. It stops at a step that can't be done.
+pub fn play<E>(text: Str, seed: Int, print: fn(Str) fails E) {
+  parsed = script.parse(text)
+  var studio = Studio(parsed.names, parsed.canvas, seed)
+  for step in parsed.steps {
+    match step.command {
+      :show => print(report.of_studio(studio) + "\n")
+      :act(action) => studio.run(action) catch e {
+        message = match e {
+          Refusal(refusal) => refusal.message
+          Mistake(mistake) => mistake.message
+        }
+
+        fail ScriptError { line_number: step.line_number, message }
+      }
+    }
+  }
+
+  print(report.of_studio(studio))
+}
