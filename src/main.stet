@@ -2,6 +2,7 @@
 import cli
 import io
 import system
+import ./doodle
 import ./playback
 import ./script { ScriptError }
 
@@ -13,12 +14,24 @@ data Options {
 
 type Command =
   | run(script: cli.FileOrDash)  // play a script, and print each device's puzzle
+  | doodle(Doodle)               // make up a script for three devices, and play it
 
+data Doodle {
+  steps: u32 = 60,  // how many steps to make up
+  script: Bool,     // print the script and don't play it
+}
+
+Doodle is cli.Cli
 Options is cli.Cli { command as "COMMAND" }
 
 fn run(options: Options) {
   match options.command {
     :run(file) => playback.play(read_script(file), options.seed, text => io.write_stdout(text))
+    :doodle(wanted) => {
+      made_up = doodle.make_script(options.seed, wanted.steps)
+      if wanted.script { return io.write_stdout(made_up) }
+      playback.play(made_up, options.seed, text => io.write_stdout(text))
+    }
   }
 }
 

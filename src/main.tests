@@ -97,6 +97,16 @@ test "show prints each device's own state, even if a later step is refused" with
   })
 }
 
+test "a doodle's script plays the same run again" with scenarios {
+  with_tool(() => {
+    played = run_command("doodle --seed=-7")
+    expect played.stdout.contains("the replicas agree")
+    expect run_command("run - --seed=-7", input: run_command("doodle --seed=-7 --script").stdout)
+      == played
+    expect run_command("doodle --seed=8") != played
+  })
+}
+
 test "a script that can't be read" with scenarios {
   with_tool(() => {
     expect run_command("run x")
