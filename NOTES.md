@@ -18,3 +18,17 @@
 4. The clues match the visible grid exactly.
 5. Devices that have the same edits show the same picture, in whatever order those arrived.
 6. No edit of mine is lost to a crash or a bad network, and each reaches every connected device.
+
+## Other rules
+- A fill competes for each cell like any other stroke, even where it didn't change the cell's ink.
+- Painting, erasing or filling outside the visible grid is refused, and no part of it is done.
+- A hidden stroke is listed with only the cells that no later stroke has taken. Erasures are listed
+  too. Its number counts all of its device's edits, including turns and crops.
+- A crash can lose edits that a device had only just received, and it fetches them again. A disk
+  keeps all that was saved to it. A crashed device's report shows what its disk holds.
+- Packets that are on their way still arrive after their sender has left. One that reaches an
+  offline or crashed device is dropped, and isn't counted as lost.
+- "The replicas agree" covers hidden paint too, and which edit holds each cell, the orientation and
+  the frame.
+- The sheet reaches a billion cells each way, only so that coordinates can't overflow. Memory runs
+  out long before a visible grid gets that large.
