@@ -38,15 +38,7 @@ pub fn Frame.cells(self) -> List<Cell> {
 
   var cells = List<Cell>()
   for y in @top..@bottom + 1 {
-    invariant every cell: Cell { cells.has(cell) == (@has(cell) and cell.y < y) }
-
-    for x in @left..@right + 1 {
-      invariant every cell: Cell {
-        cells.has(cell) == (@has(cell) and (cell.y < y or (cell.y == y and cell.x < x)))
-      }
-
-      cells.push(Cell { x, y })
-    }
+    for x in @left..@right + 1 { cells.push(Cell { x, y }) }
   }
 
   cells

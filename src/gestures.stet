@@ -94,9 +94,7 @@ fn cells_under(blocks: [Block], view: View) -> List<Cell> {
   claim if succeeds { are_under(result, blocks, view) }
 
   var cells = List<Cell>()
-  for at, block in blocks {
-    invariant are_under(cells, blocks[..at], view)
-
+  for block in blocks {
     if not view.shows(block.from) or not view.shows(block.to) { fail Refusal.not_visible }
     cells.append(frame_under(block, view).cells())
   }

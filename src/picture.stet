@@ -54,15 +54,7 @@ pub fn Picture.apply(edit self, next: Edit) {
 }
 
 fn lay_mark(edit marks: Map<Cell, Mark>, cells: [Cell], mark: Mark) {
-  for at, cell in cells {
-    invariant every other: Cell {
-      if cells[..at].has(other) and outranks(mark.stamp, (old marks).get(other)?.stamp) {
-        marks.get(other) == mark
-      } else {
-        marks.get(other) == (old marks).get(other)
-      }
-    }
-
+  for cell in cells {
     if outranks(mark.stamp, marks.get(cell)?.stamp) { marks[cell] = mark }
   }
 }

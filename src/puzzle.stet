@@ -63,6 +63,7 @@ fn runs(line: [Ink]) -> List<Run> {
 
   var found = List<Run>()
   for at, ink in line {
+    // These are the runs of the line so far, so the last one may still grow.
     invariant are_runs_of(found, line[..at])
 
     if ink is :blank { continue }

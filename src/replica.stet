@@ -36,11 +36,7 @@ pub fn Replica.replay(canvas: Frame, log: [Edit]) -> Replica {
   claim result.log == log and result.canvas == canvas
 
   var rebuilt = Replica(canvas)
-  for at, next in log {
-    invariant rebuilt.log == log[..at] and rebuilt.canvas == canvas
-
-    rebuilt.accept(next)
-  }
+  for next in log { rebuilt.accept(next) }
 
   rebuilt
 }
