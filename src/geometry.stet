@@ -124,6 +124,8 @@ pub fn View.cell_at(self, spot: Spot) -> Cell? {
   Cell { x: try Coordinate.of(x), y: try Coordinate.of(y) }
 }
 
+pub spec fn View.is_on_sheet(self, spot: Spot) -> Bool { @cell_at(spot) is not none }
+
 // A turn carries every cell, hidden or not, to where it would go on a sheet of paper.
 pub proof fn turns_like_paper(view: View, turn: Turn, cell: Cell) {
   spec turned = View { ..view, orientation: view.orientation.turned(turn) }

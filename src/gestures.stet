@@ -55,7 +55,27 @@ pub fn translate(gesture: Gesture, seen: Picture) -> Change {
     succeeds and result == :orient(seen.view.orientation.turned(turn))
   }
 
-  claim if succeeds and gesture is :crop(_) | :resize(_, _) { result is :reframe(_) }
+  // A crop frames exactly the cells under its block, and is only refused if that leaves the sheet.
+  claim if gesture is :crop(block) {
+    succeeds == (seen.view.is_on_sheet(block.from) and seen.view.is_on_sheet(block.to))
+      and if succeeds {
+        result is :reframe(frame)
+          and every cell: Cell { frame.has(cell) == block.has(seen.view.spot_of(cell)) }
+      }
+  }
+
+  // A resize gives the screen that size and moves no cell on it. It's refused in the same way.
+  claim if gesture is :resize(rows, columns) {
+    succeeds == seen.view.is_on_sheet(Spot { row: rows, column: columns })
+      and if succeeds {
+        result is :reframe(frame)
+          and is_resized(View { ..seen.view, frame }, seen.view, rows, columns)
+      }
+  }
+
+  claim if fails {
+    if gesture is :crop(_) | :resize(_, _) { fails :off_the_sheet } else { fails :not_visible }
+  }
 
   match gesture {
     :draw(ink, blocks) => :stroke(ink, Frozen.of(cells_under(blocks, seen.view)))
@@ -76,6 +96,12 @@ pub spec fn are_under(cells: [Cell], blocks: [Block], view: View) -> Bool {
   every cell: Cell {
     cells.has(cell) == any block in blocks { block.has(view.spot_of(cell)) }
   }
+}
+
+pub spec fn is_resized(view: View, was: View, rows: Side, columns: Side) -> Bool {
+  view.rows() == rows
+    and view.columns() == columns
+    and every cell: Cell { view.spot_of(cell) == was.spot_of(cell) }
 }
 
 fn cell_under(spot: Spot, view: View) -> Cell { view.cell_at(spot) else fail Refusal.off_the_sheet }

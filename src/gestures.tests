@@ -29,6 +29,14 @@ test "a crop can grow the frame, as far as the sheet reaches" {
   expect translate(:crop(span((1, 1), (1, reach + 1))), sketch(["."])) fails :off_the_sheet
 }
 
+test "a resize reaches the sheet's edge sooner after a crop" {
+  var seen = sketch([".."])
+  seen.apply(edit_at(2, translate(:crop(span((1, 2), (1, 2))), seen)))
+  expect translate(:resize(1, reach - 1), seen)
+    == :reframe(Frame { left: 2, top: 1, right: reach, bottom: 1 })
+  expect translate(:resize(1, reach), seen) fails :off_the_sheet
+}
+
 test "nobody paints what they can't see" {
   expect translate(:draw(:filled, [span((1, 1), (1, 3))]), rotated()) fails :not_visible
   expect translate(:flood(:filled, Spot { row: 0, column: 1 }), rotated()) fails :not_visible
