@@ -51,7 +51,7 @@ pub fn Node.receive(edit self, packet: Packet) -> Packet? {
       Packet { from: @id, to: packet.from, message: :reply(missing) }
     }
     :reply(missing) => {
-      for next in missing { @replica.accept(next) }
+      @replica.accept_all(missing)
       none
     }
   }

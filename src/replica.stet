@@ -8,6 +8,10 @@ pub data Version { counts: Map<DeviceId, Size> = Map() }
 
 pub fn Version.count_from(self, author: DeviceId) -> Size { @counts.get(author) else 0 }
 
+pub spec fn Version.includes(self, stamp: Stamp) -> Bool {
+  stamp.number <= @count_from(stamp.author)
+}
+
 pub type Replica {
   pub readonly canvas: Frame,         // The blank frame that every device began with.
   pub readonly log: List<Edit> = [],  // In the order that they were accepted.
@@ -27,6 +31,7 @@ pub type Replica {
   claim is_numbered(@log)
   claim every author: DeviceId { @version.count_from(author) == count_by(author, @log) }
   claim @picture.is_merge_of(@canvas, @log)
+  claim every method { @canvas == old @canvas and (old @log).is_prefix_of(@log) }
 
 pub fn Replica.new(canvas: Frame) -> Replica { Replica { canvas, picture: Picture(canvas) } }
 
@@ -76,13 +81,75 @@ pub fn Replica.accept(edit self, next: Edit) {
   @log.push(next)
 }
 
+pub fn Replica.accept_all(edit self, batch: [Edit]) {
+  claim every known in @log { (old @log).has(known) or batch.has(known) }
+  claim if leaves_no_gap(old @version, batch) {
+    every sent in batch { @version.includes(sent.stamp) }
+  }
+
+  for at, next in batch {
+    invariant @canvas == old @canvas and (old @log).is_prefix_of(@log)
+    invariant every known in @log { (old @log).has(known) or batch.has(known) }
+    invariant every author: DeviceId {
+      (old @version).count_from(author) <= @version.count_from(author)
+    }
+
+    invariant if leaves_no_gap(old @version, batch) {
+      every sent in batch[..at] { @version.includes(sent.stamp) }
+    }
+
+    @accept(next)
+  }
+}
+
+// Each edit comes after its author's previous one, unless the receiver has that already.
+pub spec fn leaves_no_gap(have: Version, batch: [Edit]) -> Bool {
+  every at, sent in batch {
+    sent.stamp.number <= have.count_from(sent.stamp.author) + 1
+      or has_edit(batch[..at], sent.stamp.author, sent.stamp.number - 1)
+  }
+}
+
+pub spec fn has_edit(log: [Edit], author: DeviceId, number: Int) -> Bool {
+  any known in log {
+    known.stamp.author == author and known.stamp.number == number
+  }
+}
+
 fn Replica.awaits(self, stamp: Stamp) -> Bool {
   stamp.number == @version.count_from(stamp.author) + 1
 }
 
 // Returns what a peer lacks, in an order that it can accept.
 pub fn Replica.edits_beyond(self, theirs: Version) -> List<Edit> {
+  claim every known: Edit {
+    result.has(known) == (@log.has(known) and not theirs.includes(known.stamp))
+  }
+
+  claim leaves_no_gap(theirs, result)
+
+  proof filtering_leaves_no_gap(@log, theirs)
   @log.filter(known => known.stamp.number > theirs.count_from(known.stamp.author))
+}
+
+proof fn has_each_number(log: [Edit], author: DeviceId, number: Int) {
+  require is_numbered(log)
+  claim has_edit(log, author, number) == (1 <= number <= count_by(author, log))
+
+  if log.size > 0 { has_each_number(log[..log.size - 1], author, number) }
+}
+
+proof fn filtering_leaves_no_gap(log: [Edit], have: Version) {
+  require is_numbered(log)
+  claim leaves_no_gap(
+    have,
+    log.filter(known => known.stamp.number > have.count_from(known.stamp.author)),
+  )
+
+  if log.last() is some(last) {
+    filtering_leaves_no_gap(log[..log.size - 1], have)
+    has_each_number(log[..log.size - 1], last.stamp.author, last.stamp.number - 1)
+  }
 }
 
 // Replicas that have the same edits, in any order, have the same paint, orientation and frame.
