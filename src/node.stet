@@ -5,20 +5,23 @@
 import ./edits { DeviceId, Edit }
 import ./geometry { Frame }
 import ./gestures { Gesture }
-import ./replica { Replica, Version }
+import ./replica { Replica, Version, leaves_no_gap, numbers_match }
 
 pub type Message = request(have: Version) | reply(missing: List<Edit>)
 
 pub data Packet { from: DeviceId, to: DeviceId, message: Message }
 
 pub type Node {
-  id: DeviceId,
-  device_count: Size,
+  pub readonly id: DeviceId,
+  pub readonly device_count: Size,
   pub readonly replica: Replica,  // In memory, so a crash loses it.
   pub readonly disk: List<Edit> = [],
 }
   claim @disk.is_prefix_of(@replica.log)
   claim every method { (old @disk).is_prefix_of(@disk) }
+  claim every method {
+    @id == old @id and @device_count == old @device_count and @replica.canvas == old @replica.canvas
+  }
 
 pub fn Node.new(id: DeviceId, device_count: Size, canvas: Frame) -> Node {
   Node { id, device_count, replica: Replica(canvas) }
@@ -44,6 +47,28 @@ pub fn Node.perform(edit self, gesture: Gesture) {
 // Returns the answer to send, if there is one. Received edits aren't saved until the next tick,
 // which is safe because their authors have saved them.
 pub fn Node.receive(edit self, packet: Packet) -> Packet? {
+  claim @disk == old @disk and (old @replica.log).is_prefix_of(@replica.log)
+
+  // A request changes nothing here, and its sender is sent exactly the edits that it lacks.
+  claim if packet.message is :request(have) {
+    identical(self, old self) and match result {
+      some(answer) => answer.from == @id
+        and answer.to == packet.from
+        and answer.message is :reply(sent)
+        and sent == @replica.edits_beyond(have)
+      none => every known in @replica.log { have.includes(known.stamp) }
+    }
+  }
+
+  // A reply adds no edits but its own, and none of those is dropped unless there's a gap before it.
+  claim if packet.message is :reply(missing) {
+    result is none
+      and (every known in @replica.log { (old @replica.log).has(known) or missing.has(known) })
+      and if leaves_no_gap(old @replica.version, missing) {
+        every sent in missing { @replica.version.includes(sent.stamp) }
+      }
+  }
+
   match packet.message {
     :request(have) => {
       missing = @replica.edits_beyond(have)
@@ -59,10 +84,44 @@ pub fn Node.receive(edit self, packet: Packet) -> Packet? {
 
 // Saves what has arrived, and returns a request for the peer whose turn it is.
 pub fn Node.tick(edit self, now: Size) -> Packet? {
+  claim identical(@replica, old @replica) and @disk == @replica.log
+  claim (result is none) == (@device_count < 2)
+  claim if result is some(request) {
+    request.from == @id
+      and request.to == @peer_to_ask(now)
+      and request.message is :request(have)
+      and identical(have, @replica.version)
+  }
+
   @save()
   if @device_count < 2 { return none }
-  peer = (@id + 1 + now % (@device_count - 1)) % @device_count
-  Packet { from: @id, to: peer, message: :request(@replica.version) }
+  Packet { from: @id, to: @peer_to_ask(now), message: :request(@replica.version) }
+}
+
+fn Node.peer_to_ask(self, now: Size) -> DeviceId {
+  require @device_count >= 2
+  claim result < @device_count and result != @id
+
+  (@id + 1 + now % (@device_count - 1)) % @device_count
+}
+
+// Each round has as many ticks as a node has peers, and in it the node asks every one of them.
+pub proof fn every_peer_is_asked(node: Node, peer: DeviceId, round_start: Size) {
+  require node.id < node.device_count, peer < node.device_count, peer != node.id
+  require round_start % (node.device_count - 1) == 0
+  require round_start + node.device_count <= Size.largest()
+  claim any now in round_start..round_start + node.device_count - 1 {
+    node.peer_to_ask(now) == peer
+  }
+
+  spec turn = if peer > node.id {
+    peer - node.id - 1
+  } else {
+    node.device_count + peer - node.id - 1
+  }
+
+  prove (round_start + turn) % (node.device_count - 1) == turn
+  prove node.peer_to_ask(round_start + turn) == peer
 }
 
 // Throws away what was in memory, as a crash does, and starts again from the disk.
@@ -78,4 +137,33 @@ fn Node.save(edit self) {
   claim @disk == @replica.log
 
   @disk.extend(@replica.log[@disk.size..])
+}
+
+// A node asks, a peer answers, and the answer arrives at any later time, even after more edits,
+// other replies and crashes. The asker then has every edit that the peer had, unchanged.
+// Nothing calls this: it only puts the three steps together for the proof.
+pub fn one_answer_brings_every_edit(
+  edit asker: Node,
+  now: Size,
+  edit peer: Node,
+  edit asker_later: Node,
+) {
+  proved require asker.device_count >= 2
+
+  // Asking saves the whole log, and a disk only grows.
+  proved require asker.replica.log.is_prefix_of(asker_later.disk)
+  proved require numbers_match(peer.replica.log, asker_later.replica.log)
+  claim every known in old peer.replica.log { asker_later.replica.log.has(known) }
+
+  proof replica.version_grows_with_log(asker.replica, asker_later.replica)
+  spec have = asker_later.replica.version
+  if asker.tick(now) is some(request) and peer.receive(request) is some(answer) {
+    prove answer.message is :reply(sent) and leaves_no_gap(have, sent)
+    _ = asker_later.receive(answer)
+  }
+
+  proof replica.version_grows_with_log(asker.replica, asker_later.replica)
+  prove every known in peer.replica.log { asker_later.replica.version.includes(known.stamp) }
+  proof replica.numbers_are_unique(peer.replica.log)
+  proof replica.has_what_it_counts(asker_later.replica, peer.replica)
 }

@@ -38,6 +38,22 @@ test "an edit is passed on by a node that didn't make it" {
   expect laptop.replica.picture == phone.replica.picture
 }
 
+test "an answer still brings every edit if it comes late, twice and after a crash" {
+  var phone = one_of_three(0), tablet = one_of_three(1)
+  phone.perform(:resize(5, 5))
+  pull(edit tablet, edit phone)
+  request = tablet.tick(1) else panic("the tablet has peers")
+  for _ in 0..2 { phone.perform(:turn(:rotate_right)) }
+  answer = phone.receive(request) else panic("the tablet lacks two edits")
+  expect answer == Packet { from: 0, to: 1, message: :reply(phone.disk[1..]) }
+
+  tablet.reboot()
+  for _ in 0..2 {
+    expect tablet.receive(answer) is none
+    expect tablet.replica.log == phone.disk
+  }
+}
+
 test "a node asks each of its peers in turn, if it has any" {
   var tablet = one_of_three(1), alone = Node(0, 1, Frame.of_size(1, 1))
   for now, peer in [2, 0, 2] { expect tablet.tick(now)?.to == peer }

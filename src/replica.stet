@@ -132,6 +132,46 @@ pub fn Replica.edits_beyond(self, theirs: Version) -> List<Edit> {
   @log.filter(known => known.stamp.number > theirs.count_from(known.stamp.author))
 }
 
+// No author has given one number to two different edits.
+pub spec fn numbers_match(log: [Edit], other_log: [Edit]) -> Bool {
+  every one in log {
+    every other in other_log {
+      if one.stamp.author == other.stamp.author and one.stamp.number == other.stamp.number {
+        one == other
+      }
+    }
+  }
+}
+
+pub proof fn numbers_are_unique(log: [Edit]) {
+  require is_numbered(log)
+  claim numbers_match(log, log)
+
+  if log.last() is some(last) {
+    numbers_are_unique(log[..log.size - 1])
+    has_each_number(log[..log.size - 1], last.stamp.author, last.stamp.number)
+  }
+}
+
+pub proof fn version_grows_with_log(earlier: Replica, later: Replica) {
+  require earlier.log.is_prefix_of(later.log)
+  claim every author: DeviceId {
+    earlier.version.count_from(author) <= later.version.count_from(author)
+  }
+
+  prove later.log == earlier.log + later.log[earlier.log.size..]
+}
+
+pub proof fn has_what_it_counts(own: Replica, peer: Replica) {
+  require numbers_match(peer.log, own.log)
+  claim every known in peer.log {
+    if own.version.includes(known.stamp) { own.log.has(known) }
+  } by {
+    has_each_number(peer.log, known.stamp.author, known.stamp.number)
+    has_each_number(own.log, known.stamp.author, known.stamp.number)
+  }
+}
+
 proof fn has_each_number(log: [Edit], author: DeviceId, number: Int) {
   require is_numbered(log)
   claim has_edit(log, author, number) == (1 <= number <= count_by(author, log))
