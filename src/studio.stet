@@ -37,6 +37,9 @@ pub fn Studio.new(names: [Text], canvas: Frame, seed: Int) -> Studio {
 }
 
 pub fn Studio.run(edit self, action: Action) {
+  // Each crash that's counted is a real reboot, and each reboot is counted.
+  claim Node.reboot.calls.size == @crashes - old @crashes
+
   match action {
     :on(id, event) => @handle(id, event)
     :set_faults(faults) => @network.faults = faults

@@ -1,6 +1,8 @@
 import ./geometry { Spot }
 import ./gestures { Block }
 
+const calm = Faults { loss: 0, duplicate: 0, delay: 0, crash: 0 }
+
 fn three_devices(seed: Int) -> Studio {
   Studio(["phone", "tablet", "laptop"], Frame.of_size(3, 8), seed)
 }
@@ -21,6 +23,32 @@ test "devices that all paint at once in a storm lose nothing" {
   expect studio.crashes > 0 and studio.network.lost > 0 and studio.network.duplicated > 0
   expect studio.saved_counts() == [24, 24, 24]
   expect studio.devices.all(device => device.node.replica.picture.marks.size == 24)
+}
+
+test "a random crash loses the edits that arrived in its tick" {
+  var studio = three_devices(each(0..20))
+  for id in 0..3 { studio.run(:on(id, dab(Spot { row: 1, column: 1 }))) }
+
+  // Requests leave in the first tick, and answers leave in the second and arrive in the third.
+  studio.run(:set_faults(calm))
+  studio.run(:wait(2))
+  studio.run(:set_faults(Faults { ..calm, crash: each(0, 50, 99) }))
+  studio.run(:wait(1))
+  expect studio.saved_counts().sorted()
+    == List.filled(studio.crashes, 1) + List.filled(3 - studio.crashes, 2)
+
+  studio.run(:sync)
+  expect studio.saved_counts() == [3, 3, 3]
+}
+
+test "running devices crash at the rate that was set, even offline" {
+  var studio = three_devices(1)
+  studio.run(:set_faults(Faults { ..calm, crash: 30 }))
+  studio.run(:on(0, :crash))
+  studio.run(:on(1, :go_offline))
+  studio.run(:wait(1000))
+  expect 540 < studio.crashes < 660
+  expect studio.network.now == 1000 and studio.network.sent == 1000
 }
 
 test "a device that's cut off neither sends nor receives, and catches up later" {
