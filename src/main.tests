@@ -97,6 +97,25 @@ test "show prints each device's own state, even if a later step is refused" with
   })
 }
 
+test "replicas that only look alike are said to differ, until they sync" with scenarios {
+  steps = each(
+    "c offline\nc paint 1,2\na crop 1,1\nsync\na offline\nc online\nsync",  // Hidden paint.
+    "a paint 1,1\nb paint 1,1\nc paint 1,1",  // Which edit holds a cell.
+    "c erase 1,1",  // Whether any edit holds it.
+    "b rotate half\nb rotate half",  // Which holds the orientation.
+    "a offline\na resize 1 2",  // Which holds the frame.
+  )
+  input = "canvas 1 2\ndevices a b c\n{steps}\n"
+  with_tool(() => {
+    apart = run_command("run -", input: input).stdout
+    grids = apart.lines().filter(line => line.has('|'))
+    expect grids == [grids[0]; 3]
+    expect apart.contains("the replicas differ")
+    expect run_command("run -", input: input + "a online\nsync").stdout
+      .contains("the replicas agree")
+  })
+}
+
 test "a doodle's script plays the same run again" with scenarios {
   with_tool(() => {
     played = run_command("doodle --seed=-7")

@@ -59,6 +59,14 @@ fn lay_mark(edit marks: Map<Cell, Mark>, cells: [Cell], mark: Mark) {
   }
 }
 
+// The same edit holds each cell, hidden or not, and the orientation and the frame.
+pub spec fn Picture.agrees_with(self, other: Picture) -> Bool {
+  @view == other.view
+    and @oriented_by == other.oriented_by
+    and @framed_by == other.framed_by
+    and every cell: Cell { @marks.get(cell) == other.marks.get(cell) }
+}
+
 // What a picture should be once it has a log's edits. Nothing here depends on the log's order.
 pub spec fn Picture.is_merge_of(self, canvas: Frame, log: [Edit]) -> Bool {
   (every known in log { @has_absorbed(known) })

@@ -200,4 +200,5 @@ pub proof fn same_edits_make_the_same_picture(a: Replica, b: Replica) {
 
   claim a.picture.view == b.picture.view
   claim every cell: Cell { a.picture.marks.get(cell) == b.picture.marks.get(cell) }
+  claim a.picture.agrees_with(b.picture)
 }

@@ -31,11 +31,8 @@ fn heading(device: Device) -> Text {
 }
 
 fn summary(studio: Studio) -> Text {
-  agree = studio.devices.all(
-    device => device.node.replica.picture == studio.devices[0].node.replica.picture
-  )
   network = studio.network
-  "Tick {network.now}: the replicas {if agree { "agree" } else { "differ" }}. "
+  "Tick {network.now}: the replicas {if studio.replicas_agree() { "agree" } else { "differ" }}. "
     + "Packets: {network.sent} sent, {network.lost} lost, {network.duplicated} duplicated. "
     + "Crashes: {studio.crashes}.\n"
 }

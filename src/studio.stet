@@ -94,3 +94,14 @@ fn Studio.is_synced(self) -> Bool {
       or (device.node.has_saved_all() and device.node.replica.version == first.node.replica.version)
   )
 }
+
+// Offline and crashed devices count too.
+pub fn Studio.replicas_agree(self) -> Bool {
+  claim result == every one in @devices {
+    every other in @devices {
+      one.node.replica.picture.agrees_with(other.node.replica.picture)
+    }
+  }
+
+  @devices.all(device => device.node.replica.picture == @devices[0].node.replica.picture)
+}
