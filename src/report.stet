@@ -1,6 +1,4 @@
 // Lays out what the command prints.
-import ./geometry { Spot }
-import ./gestures { Block }
 import ./hidden
 import ./picture { Picture }
 import ./puzzle { Puzzle }
@@ -78,32 +76,14 @@ fn table_line(label: Str, entries: [Text], width: Int) -> Text {
 }
 
 fn of_hidden_strokes(picture: Picture, names: [Text]) -> Text {
-  strokes = hidden.strokes(picture)
-  if strokes.is_empty() { return "" }
+  entries = hidden.listing(picture)
+  if entries.is_empty() { return "" }
   var text = "Outside the crop:\n"
-  for mark in strokes.keys().sorted_by(key => key.stamp) {
+  for hidden.Entry { mark, blocks } in entries {
     verb = if mark.ink is :filled { "painted" } else { "erased" }
-    blocks = row_blocks(strokes[mark].map(cell => picture.view.spot_of(cell)))
     places = blocks.map(block => "{block}").join(" ")
     text.add("  {names[mark.stamp.author]}'s edit {mark.stamp.number} {verb} {places}\n")
   }
 
   text
-}
-
-// Puts the spots in reading order, and joins those that are side by side.
-fn row_blocks(take spots: List<Spot>) -> List<Block> {
-  spots.sort_by(spot => (spot.row, spot.column))
-  var blocks = List<Block>()
-  for spot in spots {
-    if edit blocks.last() is some(last)
-        and last.to.row == spot.row
-        and last.to.column + 1 == spot.column {
-      last.to = spot
-    } else {
-      blocks.push(Block { from: spot, to: spot })
-    }
-  }
-
-  blocks
 }

@@ -1,3 +1,4 @@
+import ./edits { Edit, Stamp }
 import ./geometry { Cell, Frame, Orientation }
 import ./sketches { edit_at, sketch }
 
@@ -26,4 +27,21 @@ test "hidden strokes are listed oldest first, where they lie beyond this screen"
     "  phone's edit 1 painted 1,-1:1,0 2,-1",
     "  phone's edit 2 erased 2,2",
   ]
+}
+
+test "a hidden stroke has its own author and number, and its rows aren't joined" {
+  var cropped = Picture(Frame.of_size(1, 1))
+  diagonal = [Cell { x: 3, y: 3 }, Cell { x: 2, y: 2 }]
+  cropped.apply(Edit {
+    stamp: Stamp { time: 9, author: 0, number: 2 },
+    change: :stroke(:filled, Frozen.of(diagonal)),
+  })
+
+  cropped.apply(Edit {
+    stamp: Stamp { time: 7, author: 1, number: 4 },
+    change: :stroke(:blank, Frozen.of([Cell { x: 0, y: 1 }])),
+  })
+
+  expect of_hidden_strokes(cropped, ["phone", "tablet"]).lines()
+    == ["Outside the crop:", "  tablet's edit 4 erased 1,0", "  phone's edit 2 painted 2,2 3,3"]
 }
