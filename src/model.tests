@@ -1,18 +1,26 @@
-// Compares three simulated devices, on a bad network, with three sheets of paper.
+// Compares three simulated devices, on a bad network, with three sheets of paper. Gestures go in as
+// lines of a script, and the printed report is compared too.
 import random
 import ./edits { Ink }
-import ./geometry { Frame, Spot, Turn }
-import ./gestures { Block, Gesture }
+import ./geometry { Frame, Turn }
 import ./network { Faults }
 import ./paper { Deed, Grid, Paper, mirrored, rectangle, rotated }
 import ./puzzle { Puzzle }
+import ./report
+import ./script
 import ./studio { Studio }
 
-data Entry { time: Int, author: Int, deed: Deed }
+data Entry { time: Int, author: Int, number: Int, deed: Deed }
+
+const names: List<Text> = ["phone", "tablet", "laptop"]
+
+fn oldest_first(diary: [Entry]) -> List<Entry> {
+  diary.sorted_by(known => (known.time, known.author))
+}
 
 fn replayed(diary: [Entry]) -> Paper {
   var sheet = Paper()
-  for entry in diary.sorted_by(known => (known.time, known.author)) { sheet.apply(entry.deed) }
+  for entry in oldest_first(diary) { sheet.apply(entry.deed) }
   sheet
 }
 
@@ -20,19 +28,20 @@ fn pick_place(grid: Grid, edit rng: random.Rng) -> (Int, Int) {
   (rng.below(grid.size), rng.below(grid[0].size))
 }
 
-fn spot(place: (Int, Int), origin: (Int, Int) = (0, 0)) -> Spot {
-  Spot { row: place.0 - origin.0 + 1, column: place.1 - origin.1 + 1 }
+fn spot(place: (Int, Int), origin: (Int, Int) = (0, 0)) -> Text {
+  "{place.0 - origin.0 + 1},{place.1 - origin.1 + 1}"
+}
+
+fn place_of(square: Int, sheet: Paper) -> (Int, Int) {
+  for row, squares in sheet.grid {
+    if squares.find(square) is some(column) { return (row, column) }
+  }
+
+  panic("every square is on the paper")
 }
 
 // Where the screen's top left corner is on the paper.
-fn screen_origin(sheet: Paper) -> (Int, Int) {
-  corner = sheet.screen()[0][0]
-  for row, squares in sheet.grid {
-    if squares.find(corner) is some(column) { return (row, column) }
-  }
-
-  panic("the screen is part of the paper")
-}
+fn screen_origin(sheet: Paper) -> (Int, Int) { place_of(sheet.screen()[0][0], sheet) }
 
 fn turned(grid: Grid, turn: Turn) -> Grid {
   match turn {
@@ -45,28 +54,28 @@ fn turned(grid: Grid, turn: Turn) -> Grid {
 }
 
 // Returns a random gesture, and what it does to the paper.
-fn pick_gesture(sheet: Paper, edit rng: random.Rng) -> (Gesture, Deed) {
+fn pick_gesture(sheet: Paper, edit rng: random.Rng) -> (Text, Deed) {
   screen = sheet.screen()
   origin = screen_origin(sheet)
   (a, b) = (pick_place(screen, edit rng), pick_place(screen, edit rng))
   (c, d) = (pick_place(sheet.grid, edit rng), pick_place(sheet.grid, edit rng))
-  ink = Ink.all[rng.below(2)]
+  is_filled = rng.below(2) == 1
   turn = Turn.all[rng.below(5)]
   match rng.below(5) {
     0 => (
-      :draw(ink, [Block { from: spot(a), to: spot(b) }]),
-      :color(rectangle(screen, a, b), ink is :filled),
+      "{if is_filled { "paint" } else { "erase" }} {spot(a)}:{spot(b)}",
+      :color(rectangle(screen, a, b), is_filled),
     )
-    1 => (:flood(ink, spot(a)), :color(sheet.puddle(screen[a.0][a.1]), ink is :filled))
-    2 => (:turn(turn), :hold(turned(sheet.grid, turn)))
-    3 => (
-      :crop(Block { from: spot(c, origin), to: spot(d, origin) }),
-      :reveal_only(rectangle(sheet.grid, c, d)),
+    1 => (
+      "{if is_filled { "fill" } else { "clear" }} {spot(a)}",
+      :color(sheet.puddle(screen[a.0][a.1]), is_filled),
     )
+    2 => (turn.name.replace("_", " "), :hold(turned(sheet.grid, turn)))
+    3 => ("crop {spot(c, origin)}:{spot(d, origin)}", :reveal_only(rectangle(sheet.grid, c, d)))
     else => {
       far = (max(c.0, origin.0), max(c.1, origin.1))
-      size = spot(far, origin)
-      (:resize(size.row, size.column), :reveal_only(rectangle(sheet.grid, origin, far)))
+      size = spot(far, origin).replace(",", " ")
+      ("resize {size}", :reveal_only(rectangle(sheet.grid, origin, far)))
     }
   }
 }
@@ -93,11 +102,103 @@ fn puzzle_on(sheet: Paper) -> Puzzle {
   }
 }
 
+// No run on this paper is longer than one digit.
+fn printed_puzzle(puzzle: Puzzle) -> List<Text> {
+  (labels, stacks) = (puzzle.row_clues.map(digits), puzzle.column_clues.map(digits))
+  margin = labels.map(label => label.join(" ").size).max() else 0
+  height = stacks.map(stack => stack.size).max() else 0
+  padded = stacks.map(stack => List.filled(height - stack.size, Text(" ")) + stack)
+  var lines = List<Text>()
+  for level in 0..height {
+    lines.push((" ".repeat(margin + 3) + padded.map(stack => stack[level]).join(" ")).trim_end())
+  }
+
+  for at, row in puzzle.grid {
+    symbols = row.map(ink => if ink is :filled { "#" } else { "." })
+    lines.push("{labels[at].join(" ").pad_start(margin)} | {symbols.join(" ")}")
+  }
+
+  lines
+}
+
+fn digits(clue: List<Int>) -> List<Text> {
+  if clue == [] { ["0"] } else { clue.map(run => "{run}") }
+}
+
+// Cuts each entry down to what no later one has redone, and drops it if nothing is left.
+fn surviving(diary: [Entry]) -> List<Entry> {
+  var kept = List<Entry>(), taken = List<Int>()
+  for entry in oldest_first(diary).reversed() {
+    match entry.deed {
+      :color(squares, is_filled) => {
+        left = squares.filter(square => not taken.has(square))
+        taken.extend(left)
+        if left != [] { kept.push(Entry { ..entry, deed: :color(left, is_filled) }) }
+      }
+      :hold(_) => if not kept.any(later => later.deed is :hold(_)) { kept.push(entry) }
+      :reveal_only(_) => if not kept.any(later => later.deed is :reveal_only(_)) {
+        kept.push(entry)
+      }
+    }
+  }
+
+  kept.reversed()
+}
+
+fn printed_blocks(squares: [Int], sheet: Paper) -> Text {
+  origin = screen_origin(sheet)
+  var blocks = List<Text>()
+  for row in sheet.grid {
+    for run in row.split_where(square => not squares.has(square)) {
+      if run.is_empty() { continue }
+      spots = run.map(square => spot(place_of(square, sheet), origin))
+      blocks.push(if run.size == 1 { spots[0] } else { "{spots[0]}:{spots[run.size - 1]}" })
+    }
+  }
+
+  blocks.join(" ")
+}
+
+fn printed_hidden_strokes(diary: [Entry], sheet: Paper) -> List<Text> {
+  var lines = List<Text>()
+  for entry in surviving(diary) {
+    :color(squares, is_filled) = entry.deed else continue
+    hidden = squares.filter(square => not sheet.visible.has(square))
+    if hidden.is_empty() { continue }
+    if lines.is_empty() { lines.push("Outside the crop:") }
+    verb = if is_filled { "painted" } else { "erased" }
+    lines.push(
+      "  {names[entry.author]}'s edit {entry.number} {verb} {printed_blocks(hidden, sheet)}"
+    )
+  }
+
+  lines
+}
+
+fn expect_same_as_paper(studio: Studio, diaries: [List<Entry>]) {
+  var lines = List<Text>()
+  for id, diary in diaries {
+    sheet = replayed(diary)
+    puzzle = puzzle_on(sheet)
+    expect Puzzle.of(studio.devices[id].node.replica.picture) == puzzle
+
+    rows = puzzle.grid.size.with_noun("row", "rows")
+    columns = puzzle.grid[0].size.with_noun("column", "columns")
+    lines.push("{names[id]} (offline): {rows}, {columns}, {diary.size.with_noun("edit", "edits")}")
+    lines += printed_puzzle(puzzle) + printed_hidden_strokes(diary, sheet) + [""]
+  }
+
+  (pictures, summary) = report.of_studio(studio).cut_text("Tick")
+  expect pictures == lines.join("\n") + "\n"
+  agree = diaries.all(diary => surviving(diary) == surviving(diaries[0]))
+  expect summary?.contains(if agree { "replicas agree" } else { "replicas differ" }) == true
+}
+
 // Devices only go online in pairs, so that the model knows exactly who has heard what.
 test "every device shows what its sheet of paper would, after every step" {
   seed = each(0..100)
   var rng = random.stream(seed, 1), diaries = List.filled(3, List<Entry>())
-  var studio = Studio(["phone", "tablet", "laptop"], Frame.of_size(3, 4), seed)
+  var studio = Studio(names, Frame.of_size(3, 4), seed)
   studio.run(:set_faults(Faults { loss: 40, duplicate: 30, delay: 8, crash: 25 }))
   for id in 0..3 { studio.run(:on(id, :go_offline)) }
 
@@ -111,13 +212,12 @@ test "every device shows what its sheet of paper would, after every step" {
       for device in [id, peer] { diaries[device] = both }
     } else {
       (gesture, deed) = pick_gesture(replayed(diaries[id]), edit rng)
-      studio.run(:on(id, :perform(gesture)))
+      studio.run(script.parse_action("{names[id]} {gesture}".words().list(), names))
       latest = diaries[id].map(entry => entry.time).max() else 0
-      diaries[id].push(Entry { time: latest + 1, author: id, deed })
+      number = diaries[id].count(entry => entry.author == id) + 1
+      diaries[id].push(Entry { time: latest + 1, author: id, number, deed })
     }
 
-    for at, device in studio.devices {
-      expect Puzzle.of(device.node.replica.picture) == puzzle_on(replayed(diaries[at]))
-    }
+    expect_same_as_paper(studio, diaries)
   }
 }
