@@ -1,5 +1,6 @@
 // A simulated network that loses, duplicates, delays and reorders packets. Time is in ticks.
 import random
+import ./edits { Edit }
 import ./node { Packet }
 
 // It stops short of 100, so that a sync can always finish.
@@ -24,9 +25,19 @@ pub type Network {
 
 pub fn Network.new() -> Network { Network {} }
 
+pub spec fn Network.carries(self, known: Edit) -> Bool {
+  any _, packets in @due_at {
+    any packet in packets { packet.carries(known) }
+  }
+}
+
 pub fn happens(chance: Percent, edit rng: random.Rng) -> Bool { rng.below(100) < chance }
 
 pub fn Network.send(edit self, packet: Packet, edit rng: random.Rng) {
+  claim every known: Edit {
+    if @carries(known) { (old self).carries(known) or packet.carries(known) }
+  }
+
   @sent += 1
   if happens(@faults.loss, edit rng) {
     @lost += 1
@@ -41,12 +52,26 @@ pub fn Network.send(edit self, packet: Packet, edit rng: random.Rng) {
 }
 
 fn Network.schedule(edit self, packet: Packet, edit rng: random.Rng) {
+  claim every known: Edit {
+    if @carries(known) { (old self).carries(known) or packet.carries(known) }
+  }
+
   arrival = @now + 1 + rng.between(0, @faults.delay)
   @due_at.get_or_insert(arrival, []).push(packet)
 }
 
 // Moves on by one tick, and returns the packets that arrive in it.
 pub fn Network.advance(edit self) -> List<Packet> {
+  claim every known: Edit {
+    if @carries(known) { (old self).carries(known) }
+  }
+
+  claim every packet in result {
+    every known: Edit {
+      if packet.carries(known) { (old self).carries(known) }
+    }
+  }
+
   @now += 1
   @due_at.swap_remove(@now) else []
 }

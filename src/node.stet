@@ -11,6 +11,10 @@ pub type Message = request(have: Version) | reply(missing: List<Edit>)
 
 pub data Packet { from: DeviceId, to: DeviceId, message: Message }
 
+pub spec fn Packet.carries(self, known: Edit) -> Bool {
+  @message is :reply(sent) and sent.has(known)
+}
+
 pub type Node {
   pub readonly id: DeviceId,
   pub readonly device_count: Size,
@@ -36,6 +40,9 @@ pub fn Node.perform(edit self, gesture: Gesture) {
   claim if succeeds {
     @disk[@disk.size - 1].change == gestures.translate(gesture, old @replica.picture)
   }
+
+  claim if succeeds { @disk[@disk.size - 1].stamp.author == @id }
+  claim (old @replica.log).is_prefix_of(@replica.log)
 
   @replica.record(@id, gestures.translate(gesture, @replica.picture))
 

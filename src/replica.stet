@@ -60,7 +60,7 @@ pub spec fn count_by(author: DeviceId, log: [Edit]) -> Int {
 // Makes an edit of this device's own.
 pub fn Replica.record(edit self, author: DeviceId, take change: Change) {
   claim @log.size == old @log.size + 1 and (old @log).is_prefix_of(@log)
-  claim @log[@log.size - 1].change == old change
+  claim @log[@log.size - 1].change == old change and @log[@log.size - 1].stamp.author == author
 
   // It beats every edit that its author had seen.
   claim every known in old @log { known.stamp < @log[@log.size - 1].stamp }

@@ -1,10 +1,10 @@
 // The whole simulation: the artist's devices and the network between them. A seed fixes each run.
 import random
-import ./edits { DeviceId }
+import ./edits { DeviceId, Edit }
 import ./geometry { Frame }
 import ./gestures { Gesture }
 import ./network { Faults, Network, Ticks, happens }
-import ./node { Node }
+import ./node { Node, Packet }
 
 pub type Event = perform(Gesture) | go_offline | go_online | crash | restart
 
@@ -28,6 +28,29 @@ pub type Studio {
   pub readonly network: Network,
   pub readonly crashes: Size = 0,
   rng: random.Rng,
+}
+  claim every id, device in @devices {
+    device.node.id == id
+      and device.node.device_count == @devices.size
+      and device.node.replica.canvas == @devices[0].node.replica.canvas
+  }
+
+  // No edit is made up, altered or lost: every copy is also on its author's disk, which only grows.
+  claim every device in @devices {
+    every known in device.node.replica.log { is_saved_by_author(known, @devices) }
+  }
+  claim every known: Edit {
+    if @network.carries(known) { is_saved_by_author(known, @devices) }
+  }
+  claim every method { keeps_every_disk(old @devices, @devices) }
+
+pub spec fn is_saved_by_author(known: Edit, devices: [Device]) -> Bool {
+  known.stamp.author < devices.size and devices[known.stamp.author].node.disk.has(known)
+}
+
+pub spec fn keeps_every_disk(was: [Device], now: [Device]) -> Bool {
+  now.size == was.size
+    and every id, device in was { device.node.disk.is_prefix_of(now[id].node.disk) }
 }
 
 pub fn Studio.new(names: [Text], canvas: Frame, seed: Int) -> Studio {
@@ -66,24 +89,32 @@ fn Studio.handle(edit self, id: DeviceId, event: Event) {
 }
 
 fn Studio.tick(edit self) {
-  for packet in @network.advance() {
-    edit device = @devices[packet.to]
-    if not device.is_connected() { continue }
-    if device.node.receive(packet) is some(reply) { @network.send(reply, edit @rng) }
+  for packet in @network.advance() { @deliver(packet) }
+  for id in 0..@devices.size { @tick_device(id) }
+}
+
+fn Studio.deliver(edit self, packet: Packet) {
+  proved require every known: Edit {
+    if packet.carries(known) { is_saved_by_author(known, @devices) }
   }
 
-  for edit device in @devices {
-    if not device.is_running { continue }
+  edit device = @devices[packet.to]
+  if not device.is_connected() { return }
+  if device.node.receive(packet) is some(reply) { @network.send(reply, edit @rng) }
+}
 
-    // A crash comes at the worst time, between receiving edits and saving them.
-    if happens(@network.faults.crash, edit @rng) {
-      device.node.reboot()
-      @crashes += 1
-    }
+fn Studio.tick_device(edit self, id: DeviceId) {
+  edit device = @devices[id]
+  if not device.is_running { return }
 
-    if device.node.tick(@network.now) is some(request) and device.is_online {
-      @network.send(request, edit @rng)
-    }
+  // A crash comes at the worst time, between receiving edits and saving them.
+  if happens(@network.faults.crash, edit @rng) {
+    device.node.reboot()
+    @crashes += 1
+  }
+
+  if device.node.tick(@network.now) is some(request) and device.is_online {
+    @network.send(request, edit @rng)
   }
 }
 
