@@ -5,6 +5,7 @@ import ./geometry { Frame }
 import ./gestures { Gesture }
 import ./network { Faults, Network, Ticks, happens }
 import ./node { Node, Packet }
+import ./replica
 
 pub type Event = perform(Gesture) | go_offline | go_online | crash | restart
 
@@ -63,12 +64,28 @@ pub fn Studio.run(edit self, action: Action) {
   // Each crash that's counted is a real reboot, and each reboot is counted.
   claim Node.reboot.calls.size == @crashes - old @crashes
 
+  // When a sync ends, each connected device has saved all that any of them has, and they agree.
+  claim if action is :sync { succeeds and have_converged(@devices) }
+
   match action {
     :on(id, event) => @handle(id, event)
     :set_faults(faults) => @network.faults = faults
     :wait(ticks) => for _ in 0..ticks { @tick() }
     :sync => while not @is_synced() { @tick() }
   }
+}
+
+pub spec fn have_converged(devices: [Device]) -> Bool {
+  every one in devices {
+    every other in devices {
+      if one.is_connected() and other.is_connected() { has_caught_up(one.node, other.node) }
+    }
+  }
+}
+
+pub spec fn has_caught_up(node: Node, peer: Node) -> Bool {
+  (every known in peer.replica.log { node.disk.has(known) })
+    and node.replica.picture.agrees_with(peer.replica.picture)
 }
 
 fn Studio.handle(edit self, id: DeviceId, event: Event) {
@@ -119,11 +136,47 @@ fn Studio.tick_device(edit self, id: DeviceId) {
 }
 
 fn Studio.is_synced(self) -> Bool {
+  claim if result { have_converged(@devices) }
+
+  prove every one in @devices {
+    every other in @devices {
+      if one.node.has_saved_all() and one.node.replica.version == other.node.replica.version {
+        has_caught_up(one.node, other.node)
+      }
+    }
+  } by {
+    equal_versions_suffice(self, one.node.id, other.node.id)
+  }
+
   first = @devices.first_where(device => device.is_connected()) else return true
   @devices.all(
     device => not device.is_connected()
       or (device.node.has_saved_all() and device.node.replica.version == first.node.replica.version)
   )
+}
+
+// A version only counts edits, but each author's disk has just one edit for each number.
+proof fn equal_versions_suffice(studio: Studio, id: DeviceId, peer_id: DeviceId) {
+  require id < studio.devices.size, peer_id < studio.devices.size
+
+  spec node = studio.devices[id].node
+  spec peer = studio.devices[peer_id].node
+  claim if node.has_saved_all() and node.replica.version == peer.replica.version {
+    has_caught_up(node, peer)
+  }
+
+  prove every author in studio.devices {
+    replica.numbers_match(author.node.replica.log, author.node.replica.log)
+  } by {
+    replica.numbers_are_unique(author.node.replica.log)
+  }
+
+  prove replica.numbers_match(node.replica.log, peer.replica.log)
+  replica.has_what_it_counts(node.replica, peer.replica)
+  replica.has_what_it_counts(peer.replica, node.replica)
+  if node.replica.version == peer.replica.version {
+    replica.same_edits_make_the_same_picture(node.replica, peer.replica)
+  }
 }
 
 // Offline and crashed devices count too.

@@ -65,6 +65,28 @@ test "a device that's cut off neither sends nor receives, and catches up later" 
   expect studio.saved_counts() == [3, 3, 3]
 }
 
+test "a sync ends at once if no two devices are connected" {
+  var studio = three_devices(1)
+  studio.run(:on(2, dab(Spot { row: 1, column: 1 })))
+  for id in 0..each(2, 3) { studio.run(:on(id, :go_offline)) }
+  studio.run(:sync)
+  expect studio.network.now == 0 and studio.saved_counts() == [0, 0, 1]
+}
+
+test "any two of many devices can sync in a storm while the rest are away" {
+  count = each(2..=6)
+  pair = [each(0..count), each(0..count)]
+  var studio = Studio(List.filled_by(count, id => "device{id}"), Frame.of_size(1, 1), 1)
+  studio.run(:set_faults(Faults { loss: 60, duplicate: 40, delay: 9, crash: 40 }))
+  for id in 0..count {
+    if not pair.has(id) { studio.run(:on(id, :go_offline)) }
+  }
+
+  for id in pair { studio.run(:on(id, dab(Spot { row: 1, column: 1 }))) }
+  studio.run(:sync)
+  expect studio.saved_counts() == List.filled_by(count, id => if pair.has(id) { 2 } else { 0 })
+}
+
 test "a crashed device does nothing until it's restarted" {
   var studio = three_devices(1)
   expect studio.run(:on(0, :restart)) fails Mistake.device_is_running
