@@ -44,6 +44,10 @@ pub fn Node.perform(edit self, gesture: Gesture) {
   claim if succeeds { @disk[@disk.size - 1].stamp.author == @id }
   claim (old @replica.log).is_prefix_of(@replica.log)
 
+  // The artist sees her gesture take effect, whatever this device has received from others.
+  claim if succeeds { @replica.picture.reflects(@disk[@disk.size - 1].change) }
+  claim succeeds == (gestures.translate(gesture, old @replica.picture) succeeds)
+
   @replica.record(@id, gestures.translate(gesture, @replica.picture))
 
   // This can't wait for a tick. If a peer got the edit and a crash then lost it here, this node

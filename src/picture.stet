@@ -1,6 +1,6 @@
 // The merge rule. Each cell, the orientation and the frame keeps what the edit with the greatest
 // stamp gave it, so neither the order of edits nor their repetition matters.
-import ./edits { Edit, Ink, Stamp }
+import ./edits { Change, Edit, Ink, Stamp }
 import ./geometry { Cell, Frame, Orientation, View }
 
 // What a stroke left on a cell. An erased cell keeps a mark, so that older paint can't come back.
@@ -56,6 +56,15 @@ pub fn Picture.apply(edit self, next: Edit) {
 fn lay_mark(edit marks: Map<Cell, Mark>, cells: [Cell], mark: Mark) {
   for cell in cells {
     if outranks(mark.stamp, marks.get(cell)?.stamp) { marks[cell] = mark }
+  }
+}
+
+// The change is in force, all of it. This doesn't depend on how edits are ranked.
+pub spec fn Picture.reflects(self, change: Change) -> Bool {
+  match change {
+    :stroke(ink, cells) => every cell in cells.value { @ink_at(cell) == ink }
+    :orient(orientation) => @view.orientation == orientation
+    :reframe(frame) => @view.frame == frame
   }
 }
 

@@ -1,5 +1,4 @@
 import random
-import ./edits { Change }
 
 const corner = Cell { x: 1, y: 1 }
 

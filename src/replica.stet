@@ -64,6 +64,7 @@ pub fn Replica.record(edit self, author: DeviceId, take change: Change) {
 
   // It beats every edit that its author had seen.
   claim every known in old @log { known.stamp < @log[@log.size - 1].stamp }
+  claim @picture.reflects(old change)
 
   stamp = Stamp { time: @clock + 1, author, number: @version.count_from(author) + 1 }
   @accept(Edit { stamp, change })
