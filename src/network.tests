@@ -24,3 +24,14 @@ test "delays reorder packets and lose none" {
   expect not numbers.is_sorted()
   expect numbers.sorted() == arrivals(perfect)
 }
+
+test "a packet takes one tick, and any number more up to the delay" {
+  var network = Network { faults: Faults { ..perfect, delay: 3 } }, rng = random.new(1)
+  for _ in 0..100 {
+    network.send(Packet { from: 1, to: 0, message: :reply([]) }, edit rng)
+  }
+
+  for tick in 1..10 { expect network.advance().is_empty() == (tick > 4) }
+}
+
+expect Network().faults == Faults { loss: 20, duplicate: 10, delay: 4, crash: 2 }

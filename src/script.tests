@@ -21,6 +21,11 @@ test "a stroke takes single spots and blocks" {
     == :act(:on(1, :perform(:draw(:blank, [Block { from: a, to: a }, Block { from: a, to: b }]))))
 }
 
+test "each fault is set by its own name" {
+  expect command_on("faults loss 1 duplicate 2 delay 3 crash 4")
+    == :act(:set_faults(Faults { loss: 1, duplicate: 2, delay: 3, crash: 4 }))
+}
+
 test "a fault that isn't named is turned off" {
   expect command_on("faults delay 7 loss 30")
     == :act(:set_faults(Faults { loss: 30, duplicate: 0, delay: 7, crash: 0 }))

@@ -25,13 +25,17 @@ test "devices that all paint at once in a storm lose nothing" {
   expect studio.devices.all(device => device.node.replica.picture.marks.size == 24)
 }
 
-test "a random crash loses the edits that arrived in its tick" {
-  var studio = three_devices(each(0..20))
+// Each device has made an edit and asked a peer, whose answer brings one more in the next tick.
+fn awaiting_answers(seed: Int) -> Studio {
+  var studio = three_devices(seed)
   for id in 0..3 { studio.run(:on(id, dab(Spot { row: 1, column: 1 }))) }
-
-  // Requests leave in the first tick, and answers leave in the second and arrive in the third.
   studio.run(:set_faults(calm))
   studio.run(:wait(2))
+  studio
+}
+
+test "a random crash loses the edits that arrived in its tick" {
+  var studio = awaiting_answers(each(0..20))
   studio.run(:set_faults(Faults { ..calm, crash: each(0, 50, 99) }))
   studio.run(:wait(1))
   expect studio.saved_counts().sorted()
@@ -63,6 +67,23 @@ test "a device that's cut off neither sends nor receives, and catches up later" 
   studio.run(:on(2, come_back))
   studio.run(:sync)
   expect studio.saved_counts() == [3, 3, 3]
+}
+
+test "when a device leaves, its packets still arrive, and those for it are dropped uncounted" {
+  var studio = awaiting_answers(1)
+  studio.run(:on(0, each(Event.go_offline, Event.crash)))
+  studio.run(:wait(1))
+  expect studio.devices.map(device => Int(device.node.replica.log.size)) == [1, 2, 2]
+  expect studio.network.lost == 0
+}
+
+test "restarting a device and reconnecting it are separate steps" {
+  (first, second) = each((Event.restart, Event.go_online), (Event.go_online, Event.restart))
+  var studio = three_devices(1)
+  for event in [Event.go_offline, :crash, first] { studio.run(:on(0, event)) }
+  expect not studio.devices[0].is_connected()
+  studio.run(:on(0, second))
+  expect studio.devices[0].is_connected()
 }
 
 test "a sync ends at once if no two devices are connected" {
