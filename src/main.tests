@@ -126,6 +126,38 @@ test "a doodle's script plays the same run again" with scenarios {
   })
 }
 
+test "the seed decides the faults of a script too" with scenarios {
+  input = "canvas 1 1\ndevices a b\nwait 500"
+  with_tool(() => {
+    expect run_command("run -", input: input) == run_command("run - --seed 1", input: input)
+    expect run_command("run -", input: input) != run_command("run - --seed 2", input: input)
+  })
+}
+
+test "a long doodle has its number of steps, of every kind" with scenarios {
+  with_tool(() => {
+    made_up = run_command("doodle --steps 1000 --script").stdout
+
+    // Three lines come first. Up to six bring the devices back, and the last one syncs them.
+    expect 1004 <= made_up.lines().size <= 1010
+    for verb in "paint erase fill clear flip rotate crop resize offline crash wait".words() {
+      expect made_up.words().has(verb)
+    }
+  })
+}
+
+test "a step on a crashed device, and a bad option" with scenarios {
+  with_tool(() => {
+    expect run_command("run -", input: "canvas 1 1\ndevices a\na crash\na paint 1,1")
+      == CommandResult {
+        exit_code: 1,
+        stderr: "canvas: line 4: that device has crashed, so restart it first\n",
+      }
+
+    expect run_command("doodle --steps many").exit_code == 2
+  })
+}
+
 test "a script that can't be read" with scenarios {
   with_tool(() => {
     expect run_command("run x")

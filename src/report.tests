@@ -45,3 +45,20 @@ test "a hidden stroke has its own author and number, and its rows aren't joined"
   expect of_hidden_strokes(cropped, ["phone", "tablet"]).lines()
     == ["Outside the crop:", "  tablet's edit 4 erased 1,0", "  phone's edit 2 painted 2,2 3,3"]
 }
+
+test "the summary puts each count in its own place" {
+  var studio = Studio(["phone", "tablet"], Frame.of_size(1, 1), 1)
+  studio.run(:wait(500))
+  (lost, duplicated) = (studio.network.lost, studio.network.duplicated)
+  expect lost > duplicated > studio.crashes > 0
+  expect summary(studio)
+    == "Tick 500: the replicas agree. "
+      + "Packets: 1000 sent, {lost} lost, {duplicated} duplicated. Crashes: {studio.crashes}.\n"
+}
+
+test "a device that crashed while offline is shown as crashed" {
+  var studio = Studio(["phone"], Frame.of_size(1, 2), 1)
+  studio.run(:on(0, :go_offline))
+  studio.run(:on(0, :crash))
+  expect heading(studio.devices[0]) == "phone (crashed): 1 row, 2 columns, 0 edits\n"
+}
