@@ -131,7 +131,6 @@ pub proof fn every_peer_is_asked(node: Node, peer: DeviceId, round_start: Size) 
     node.device_count + peer - node.id - 1
   }
 
-  prove (round_start + turn) % (node.device_count - 1) == turn
   prove node.peer_to_ask(round_start + turn) == peer
 }
 

@@ -159,8 +159,6 @@ pub proof fn version_grows_with_log(earlier: Replica, later: Replica) {
   claim every author: DeviceId {
     earlier.version.count_from(author) <= later.version.count_from(author)
   }
-
-  prove later.log == earlier.log + later.log[earlier.log.size..]
 }
 
 pub proof fn has_what_it_counts(own: Replica, peer: Replica) {
@@ -168,7 +166,6 @@ pub proof fn has_what_it_counts(own: Replica, peer: Replica) {
   claim every known in peer.log {
     if own.version.includes(known.stamp) { own.log.has(known) }
   } by {
-    has_each_number(peer.log, known.stamp.author, known.stamp.number)
     has_each_number(own.log, known.stamp.author, known.stamp.number)
   }
 }
