@@ -23,12 +23,15 @@
 - A fill competes for each cell like any other stroke, even where it didn't change the cell's ink.
 - Painting, erasing or filling outside the visible grid is refused, and no part of it is done.
 - A hidden stroke is listed with only the cells that no later stroke has taken. Erasures are listed
-  too. Its number counts all of its device's edits, including turns and crops.
+  too. Its number counts all of its device's edits, including turns and crops. Cells that are side
+  by side in a row are joined into a block, and no block spans two rows.
 - A crash can lose edits that a device had only just received, and it fetches them again. A disk
   keeps all that was saved to it. A crashed device's report shows what its disk holds.
 - Packets that are on their way still arrive after their sender has left. One that reaches an
   offline or crashed device is dropped, and isn't counted as lost.
 - "The replicas agree" covers hidden paint too, and which edit holds each cell, the orientation and
-  the frame.
+  the frame. It compares all devices, even those that are offline or crashed.
+- Restarting a device doesn't put it online, and putting it online doesn't restart it. One that's
+  both crashed and offline is shown as crashed.
 - The sheet reaches a billion cells each way, only so that coordinates can't overflow. Memory runs
   out long before a visible grid gets that large.

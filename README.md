@@ -64,19 +64,40 @@ whole log, so a doodle of 10,000 steps takes over a second, and one of 50,000 ha
   those and no others, unless a later stroke holds them. Flips and rotations move each cell on the
   screen as they would on paper.
 - A fill takes exactly the joined region of one ink that was visible to its author.
-- Crops, resizes and turns change no paint. The search for hidden strokes finds every marked cell
-  outside the crop, and no others.
+- A crop frames exactly the cells under its block. A resize gives the screen that size, and moves no
+  cell on it. Either is refused just if it would leave the sheet.
+- A gesture that isn't refused takes effect at once on its own device, whatever that has received.
+- Crops, resizes and turns change no paint. The list of hidden strokes has every stroke that holds a
+  cell outside the crop, oldest first, with blocks that cover exactly those cells.
 - The grid is exactly what's inside the crop, and each clue has the lengths of its line's runs.
 - Devices that began with the same canvas and have the same edits, in any order, have the same paint,
   orientation and crop.
 - A device saves each edit as it makes it. Nothing is removed from its simulated disk, and a reboot
-  restores exactly what's there.
+  restores exactly what's there. Whatever the faults, every edit that a device or a packet holds is
+  also on its author's disk, unchanged. There's one reboot for each crash that's counted.
+- A device's requests go to each of its peers in turn. Once it takes an answer, it has every edit
+  that the peer had when it answered, unchanged, even if the answer came late or after a crash.
+- When a `sync` ends, each running, online device has saved every edit that any of them has, and
+  their pictures agree.
+- The replicas are found to agree just if all devices have the same paint, hidden or not, the same
+  orientation and the same frame, with each held by the same edit.
+
+The proofs begin at a parsed step, and stop before the report is turned into text. They cover calls
+that return, so they don't rule out a panic, an endless loop or running out of memory.
 
 ## What's only tested
 
-- That edits reach every device, unchanged, despite loss, duplicates, reordering and crashes.
-  src/model.tests compares three devices with sheets of paper after every step.
-- Which frame a `crop` or `resize` line selects.
-- Reading scripts, the simulator, and laying out the grid, clues and hidden strokes as text.
+- That packets get through, so that a `sync` does end, despite loss, duplicates, reordering and
+  crashes.
+- Which of two competing edits wins, when neither device had seen the other's.
+- That the simulator gives each step and packet to the right device, has the faults that were set,
+  and crashes a device between receiving edits and saving them.
+- Reading scripts and options, making the blank canvas, and looking up a cell's ink.
+- The printed text: the grid, the clues, the last line, and each hidden stroke's author, number and
+  blocks. Also that such a stroke is listed once, with its blocks joined and in reading order, and
+  that a stroke with no hidden cells isn't listed.
 
-Indexes and arithmetic that the compiler can't prove safe are checked at run time.
+src/model.tests plays lines of a script on three devices and on three sheets of paper. After every
+step it compares the whole printed report, apart from the counts in its last line.
+
+Indexes, arithmetic and `require` lines that the compiler can't prove safe are checked at run time.

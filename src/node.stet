@@ -162,6 +162,8 @@ pub fn one_answer_brings_every_edit(
 
   // Asking saves the whole log, and a disk only grows.
   proved require asker.replica.log.is_prefix_of(asker_later.disk)
+
+  // In a Studio this holds because every edit is on its author's disk.
   proved require numbers_match(peer.replica.log, asker_later.replica.log)
   claim every known in old peer.replica.log { asker_later.replica.log.has(known) }
 
