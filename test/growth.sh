@@ -1,0 +1,26 @@
+#!/bin/sh
+# A step's work mustn't grow with the edits that came before it, or with paint that it doesn't touch.
+# So each kind of step is repeated 100,000 times, on top of 200,000 edits and 90,000 painted cells.
+# That takes about a second, and would take minutes if the step went over either of them.
+set -eu
+
+repeat() { yes "$2" | head -n "$1" | tr ';' '\n'; }
+
+{
+  printf 'canvas 300 300\ndevices a b c\na fill 1,1\na resize 2 2\n'
+  repeat 100000 'a paint 1,1;b erase 2,2'
+  echo sync
+} > history
+
+for faults in 'faults' 'faults loss 20 duplicate 30 delay 3 crash 30'; do
+  for step in 'wait 1' 'sync' 'a crash;a restart;wait 1' 'a offline;wait 1;a online' \
+    'a paint 1,1;sync' 'b erase 1,1:2,2;wait 1' 'a fill 1,1;b clear 1,1;wait 1' \
+    'a rotate right;b flip vertical;wait 1' 'a crop 1,1:2,2;c resize 2 2;wait 1'; do
+    { cat history; echo "$faults"; repeat 100000 "$step"; echo sync; } > script
+    timeout 30 "$PROGRAM" run script > out || {
+      echo "'$step' after '$faults' failed or took too long"
+      exit 1
+    }
+    grep -q 'the replicas agree' out
+  done
+done
