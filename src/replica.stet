@@ -129,8 +129,38 @@ pub fn Replica.edits_beyond(self, theirs: Version) -> List<Edit> {
 
   claim leaves_no_gap(theirs, result)
 
+  start = @start_of_news(theirs)
   proof filtering_leaves_no_gap(@log, theirs)
-  @log.filter(known => known.stamp.number > theirs.count_from(known.stamp.author))
+  proof filtering_can_skip(@log, start, theirs)
+  @log[start..].filter(known => known.stamp.number > theirs.count_from(known.stamp.author))
+}
+
+// Returns where the first edit that a peer lacks is in the log, or the log's size if it lacks none.
+// It searches from the end, since a peer nearly always has the old edits.
+fn Replica.start_of_news(self, theirs: Version) -> Size {
+  claim result <= @log.size and every known in @log[..result] { theirs.includes(known.stamp) }
+
+  var unfound = Set<DeviceId>(), start = @log.size
+  for author, count in @version.counts {
+    if count > theirs.count_from(author) { unfound.add(author) }
+  }
+
+  while not unfound.is_empty() {
+    invariant 0 <= start <= @log.size
+    invariant every author: DeviceId {
+      unfound.has(author) == (count_by(author, @log[..start]) > theirs.count_from(author))
+    }
+
+    start -= 1
+    stamp = @log[start].stamp
+    if stamp.number == theirs.count_from(stamp.author) + 1 { _ = unfound.swap_remove(stamp.author) }
+  }
+
+  prove every known in @log[..start] { theirs.includes(known.stamp) } by {
+    has_each_number(@log[..start], known.stamp.author, known.stamp.number)
+  }
+
+  start
 }
 
 // No author has given one number to two different edits.
@@ -188,6 +218,14 @@ proof fn filtering_leaves_no_gap(log: [Edit], have: Version) {
     filtering_leaves_no_gap(log[..log.size - 1], have)
     has_each_number(log[..log.size - 1], last.stamp.author, last.stamp.number - 1)
   }
+}
+
+proof fn filtering_can_skip(log: [Edit], start: Size, have: Version) {
+  require start <= log.size, every known in log[..start] { have.includes(known.stamp) }
+  claim log[start..].filter(known => known.stamp.number > have.count_from(known.stamp.author))
+    == log.filter(known => known.stamp.number > have.count_from(known.stamp.author))
+
+  if start < log.size { filtering_can_skip(log[..log.size - 1], start, have) }
 }
 
 // Replicas that have the same edits, in any order, have the same paint, orientation and frame.

@@ -23,3 +23,13 @@ test "a device's first edit beats the many that it has received" {
   expect tablet.picture.ink_at(corner) == :blank
   expect tablet.picture == phone.picture
 }
+
+test "a peer is sent just what it lacks, however the authors' edits are interleaved" {
+  var phone = empty()
+  for author in [0, 1, 1, 2, 0, 1] { phone.record(author, dab(:filled)) }
+  counts = [each(0..=3), each(0..=4), each(0..=2)]
+  theirs = Version { counts: Map.of_pairs([(0, counts[0]), (1, counts[1]), (2, counts[2])]) }
+  lacking = phone.log.filter(known => known.stamp.number > counts[known.stamp.author])
+  expect phone.edits_beyond(theirs) == lacking
+  expect phone.start_of_news(theirs) == if lacking == [] { 6 } else { phone.log.find(lacking[0]) }
+}
