@@ -26,7 +26,8 @@
   too. Its number counts all of its device's edits, including turns and crops. Cells that are side
   by side in a row are joined into a block, and no block spans two rows.
 - A crash can lose edits that a device had only just received, and it fetches them again. A disk
-  keeps all that was saved to it. A crashed device's report shows what its disk holds.
+  holds the edits and the picture that they make. A save is never torn or lost. A crashed device's
+  report shows what its disk holds.
 - Packets that are on their way still arrive after their sender has left. One that reaches an
   offline or crashed device is dropped, and isn't counted as lost.
 - "The replicas agree" covers hidden paint too, and which edit holds each cell, the orientation and

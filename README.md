@@ -55,8 +55,8 @@ crop. A BLOCK is a spot, or a rectangle such as `2,1:2,5`.
 `loss` and `duplicate` are percentages of packets, and `crash` is each device's chance of rebooting
 in a tick, all from 0 to 99. `delay` is the most ticks that a packet is held up.
 
-A million cells on three devices take about a second and 240 MB. Each crash replays the device's
-whole log, so a doodle of 10,000 steps takes over a second, and one of 50,000 half a minute.
+A million cells on three devices take about a second and 240 MB, and a doodle of a million steps
+takes about 4 seconds and 330 MB.
 
 ## What's proved
 
@@ -70,8 +70,8 @@ whole log, so a doodle of 10,000 steps takes over a second, and one of 50,000 ha
 - Crops, resizes and turns change no paint. The list of hidden strokes has every stroke that holds a
   cell outside the crop, oldest first, with blocks that cover exactly those cells.
 - The grid is exactly what's inside the crop, and each clue has the lengths of its line's runs.
-- Devices that began with the same canvas and have the same edits, in any order, have the same paint,
-  orientation and crop.
+- Devices that began with the same canvas and have saved the same edits, in any order, have the same
+  paint, orientation and crop. By the end of each step, a device has saved every edit that it has.
 - A device saves each edit as it makes it. Nothing is removed from its simulated disk, and a reboot
   restores exactly what's there. Whatever the faults, every edit that a device or a packet holds is
   also on its author's disk, unchanged. There's one reboot for each crash that's counted.

@@ -9,7 +9,7 @@ test "after any doodle, every device has every edit and the same picture" {
   }
 
   for device in studio.devices {
-    expect device.node.disk.size == edit_count
+    expect device.node.disk().size == edit_count
     expect device.node.replica.picture == studio.devices[0].node.replica.picture
   }
 }

@@ -18,11 +18,9 @@ pub spec fn Packet.carries(self, known: Edit) -> Bool {
 pub type Node {
   pub readonly id: DeviceId,
   pub readonly device_count: Size,
-  pub readonly replica: Replica,  // In memory, so a crash loses it.
-  pub readonly disk: List<Edit> = [],
+  pub readonly replica: Replica,
 }
-  claim @disk.is_prefix_of(@replica.log)
-  claim every method { (old @disk).is_prefix_of(@disk) }
+  claim every method { (old self).disk().is_prefix_of(@disk()) }
   claim every method {
     @id == old @id and @device_count == old @device_count and @replica.canvas == old @replica.canvas
   }
@@ -31,34 +29,32 @@ pub fn Node.new(id: DeviceId, device_count: Size, canvas: Frame) -> Node {
   Node { id, device_count, replica: Replica(canvas) }
 }
 
+pub fn Node.disk(self) -> [Edit] { @replica.disk() }
+
 pub fn Node.perform(edit self, gesture: Gesture) {
   claim if fails { identical(self, old self) }
   claim if succeeds {
-    @disk == @replica.log and @disk.size == old @replica.log.size + 1
+    @disk() == @replica.log and @disk().size == old @replica.log.size + 1
   }
 
   claim if succeeds {
-    @disk[@disk.size - 1].change == gestures.translate(gesture, old @replica.picture)
+    @disk()[@disk().size - 1].change == gestures.translate(gesture, old @replica.picture)
   }
 
-  claim if succeeds { @disk[@disk.size - 1].stamp.author == @id }
+  claim if succeeds { @disk()[@disk().size - 1].stamp.author == @id }
   claim (old @replica.log).is_prefix_of(@replica.log)
 
   // The artist sees her gesture take effect, whatever this device has received from others.
-  claim if succeeds { @replica.picture.reflects(@disk[@disk.size - 1].change) }
+  claim if succeeds { @replica.picture.reflects(@disk()[@disk().size - 1].change) }
   claim succeeds == (gestures.translate(gesture, old @replica.picture) succeeds)
 
   @replica.record(@id, gestures.translate(gesture, @replica.picture))
-
-  // This can't wait for a tick. If a peer got the edit and a crash then lost it here, this node
-  // would give its number to a different edit, and the two would never agree.
-  @save()
 }
 
 // Returns the answer to send, if there is one. Received edits aren't saved until the next tick,
 // which is safe because their authors have saved them.
 pub fn Node.receive(edit self, packet: Packet) -> Packet? {
-  claim @disk == old @disk and (old @replica.log).is_prefix_of(@replica.log)
+  claim @disk() == (old self).disk() and (old @replica.log).is_prefix_of(@replica.log)
 
   // A request changes nothing here, and its sender is sent exactly the edits that it lacks.
   claim if packet.message is :request(have) {
@@ -95,7 +91,8 @@ pub fn Node.receive(edit self, packet: Packet) -> Packet? {
 
 // Saves what has arrived, and returns a request for the peer whose turn it is.
 pub fn Node.tick(edit self, now: Size) -> Packet? {
-  claim identical(@replica, old @replica) and @disk == @replica.log
+  claim @replica.log == old @replica.log and @disk() == @replica.log
+  claim identical(@replica.version, old @replica.version)
   claim (result is none) == (@device_count < 2)
   claim if result is some(request) {
     request.from == @id
@@ -104,7 +101,7 @@ pub fn Node.tick(edit self, now: Size) -> Packet? {
       and identical(have, @replica.version)
   }
 
-  @save()
+  @replica.save()
   if @device_count < 2 { return none }
   Packet { from: @id, to: @peer_to_ask(now), message: :request(@replica.version) }
 }
@@ -134,19 +131,11 @@ pub proof fn every_peer_is_asked(node: Node, peer: DeviceId, round_start: Size) 
   prove node.peer_to_ask(round_start + turn) == peer
 }
 
-// Throws away what was in memory, as a crash does, and starts again from the disk.
+// Throws away what was only in memory, as a crash does, and goes on from the disk.
 pub fn Node.reboot(edit self) {
-  claim @replica.log == old @disk and @disk == old @disk
+  claim @replica.log == (old self).disk() and @disk() == (old self).disk()
 
-  @replica = Replica.replay(@replica.canvas, @disk)
-}
-
-pub fn Node.has_saved_all(self) -> Bool { @disk.size == @replica.log.size }
-
-fn Node.save(edit self) {
-  claim @disk == @replica.log
-
-  @disk.extend(@replica.log[@disk.size..])
+  @replica.drop_unsaved()
 }
 
 // A node asks, a peer answers, and the answer arrives at any later time, even after more edits,
@@ -161,7 +150,7 @@ pub fn one_answer_brings_every_edit(
   proved require asker.device_count >= 2
 
   // Asking saves the whole log, and a disk only grows.
-  proved require asker.replica.log.is_prefix_of(asker_later.disk)
+  proved require asker.replica.log.is_prefix_of(asker_later.disk())
 
   // In a Studio this holds because every edit is on its author's disk.
   proved require numbers_match(peer.replica.log, asker_later.replica.log)

@@ -14,6 +14,7 @@ test "a node's own edit survives a crash, and its next one still gets through" {
   }
 
   expect tablet.replica.log.size == 2
+  _ = tablet.tick(0)
   expect tablet.replica.picture == phone.replica.picture
 }
 
@@ -35,6 +36,7 @@ test "an edit is passed on by a node that didn't make it" {
   phone.perform(:resize(5, 5))
   pull(edit tablet, edit phone)
   pull(edit laptop, edit tablet)
+  _ = laptop.tick(0)
   expect laptop.replica.picture == phone.replica.picture
 }
 
@@ -45,12 +47,12 @@ test "an answer still brings every edit if it comes late, twice and after a cras
   request = tablet.tick(1) else panic("the tablet has peers")
   for _ in 0..2 { phone.perform(:turn(:rotate_right)) }
   answer = phone.receive(request) else panic("the tablet lacks two edits")
-  expect answer == Packet { from: 0, to: 1, message: :reply(phone.disk[1..]) }
+  expect answer == Packet { from: 0, to: 1, message: :reply(phone.disk()[1..]) }
 
   tablet.reboot()
   for _ in 0..2 {
     expect tablet.receive(answer) is none
-    expect tablet.replica.log == phone.disk
+    expect tablet.replica.log == phone.disk()
   }
 }
 

@@ -1,4 +1,7 @@
 // One device's copy of the drawing: the edits that it knows, and the picture that they make.
+//
+// The picture is on the disk too, and an edit is only drawn as it's saved. So a crash has nothing
+// to undo or redraw, and only drops the end of the log.
 import ./edits { Change, DeviceId, Edit, Stamp }
 import ./geometry { Cell, Frame }
 import ./picture { Picture }
@@ -16,10 +19,15 @@ pub type Replica {
   pub readonly canvas: Frame,         // The blank frame that every device began with.
   pub readonly log: List<Edit> = [],  // In the order that they were accepted.
   pub readonly version: Version = Version {},
+
+  // These describe the part of the log that's on the disk.
+  pub readonly saved_count: Size = 0,
+  saved_version: Version = Version {},
   pub readonly picture: Picture,
   clock: Size = 0,
 }
-  claim every known in @log { known.stamp.time <= @clock }
+  claim @saved_count <= @log.size
+  claim every known in @disk() { known.stamp.time <= @clock }
   claim every known in @log {
     known.stamp.number <= @version.count_from(known.stamp.author)
   }
@@ -30,20 +38,40 @@ pub type Replica {
   }
   claim is_numbered(@log)
   claim every author: DeviceId { @version.count_from(author) == count_by(author, @log) }
-  claim @picture.is_merge_of(@canvas, @log)
-  claim every method { @canvas == old @canvas and (old @log).is_prefix_of(@log) }
+  claim every author: DeviceId {
+    @saved_version.count_from(author) == count_by(author, @disk())
+  }
+  claim @picture.is_merge_of(@canvas, @disk())
+  claim every method {
+    @canvas == old @canvas and (old self).disk().is_prefix_of(@disk())
+  }
 
 pub fn Replica.new(canvas: Frame) -> Replica { Replica { canvas, picture: Picture(canvas) } }
 
-// Rebuilds a replica from a log that was saved.
-pub fn Replica.replay(canvas: Frame, log: [Edit]) -> Replica {
-  proved require is_numbered(log)
-  claim result.log == log and result.canvas == canvas
+pub fn Replica.disk(self) -> [Edit] { @log[..@saved_count] }
 
-  var rebuilt = Replica(canvas)
-  for next in log { rebuilt.accept(next) }
+pub fn Replica.has_saved_all(self) -> Bool { @saved_count == @log.size }
 
-  rebuilt
+pub fn Replica.save(edit self) {
+  claim @log == old @log and identical(@version, old @version) and @disk() == @log
+
+  for at in @saved_count..@log.size {
+    invariant @picture.is_merge_of(@canvas, @log[..at])
+    invariant every known in @log[..at] { known.stamp.time <= @clock }
+
+    @picture.apply(@log[at])
+    @clock = max(@clock, @log[at].stamp.time)
+  }
+
+  @saved_count = @log.size
+  @saved_version = @version
+}
+
+pub fn Replica.drop_unsaved(edit self) {
+  claim @log == (old self).disk() and @disk() == @log
+
+  @log.truncate(@saved_count)
+  @version = @saved_version
 }
 
 // Each author's edits appear in order, with none missing or repeated.
@@ -57,32 +85,38 @@ pub spec fn count_by(author: DeviceId, log: [Edit]) -> Int {
   log.count(known => known.stamp.author == author)
 }
 
-// Makes an edit of this device's own.
+// Makes an edit of this device's own, and saves it.
 pub fn Replica.record(edit self, author: DeviceId, take change: Change) {
   claim @log.size == old @log.size + 1 and (old @log).is_prefix_of(@log)
   claim @log[@log.size - 1].change == old change and @log[@log.size - 1].stamp.author == author
+  claim @disk() == @log
 
   // It beats every edit that its author had seen.
   claim every known in old @log { known.stamp < @log[@log.size - 1].stamp }
   claim @picture.reflects(old change)
 
+  @save()  // This brings the clock up to date.
   stamp = Stamp { time: @clock + 1, author, number: @version.count_from(author) + 1 }
   @accept(Edit { stamp, change })
+
+  // This can't wait for a tick. If a peer got the edit and a crash then lost it here, this device
+  // would give its number to a different edit, and the two would never agree.
+  @save()
 }
 
 // Takes an edit only if it's the next from its author. An earlier one is a duplicate, and a later
 // one will be sent again, since this replica's version doesn't count it.
 pub fn Replica.accept(edit self, next: Edit) {
   claim @log == if (old self).awaits(next.stamp) { old @log + [next] } else { old @log }
+  claim @disk() == (old self).disk()
 
   if not @awaits(next.stamp) { return }
-  @picture.apply(next)
   @version.counts[next.stamp.author] = next.stamp.number
-  @clock = max(@clock, next.stamp.time)
   @log.push(next)
 }
 
 pub fn Replica.accept_all(edit self, batch: [Edit]) {
+  claim @disk() == (old self).disk() and (old @log).is_prefix_of(@log)
   claim every known in @log { (old @log).has(known) or batch.has(known) }
   claim if leaves_no_gap(old @version, batch) {
     every sent in batch { @version.includes(sent.stamp) }
@@ -90,6 +124,7 @@ pub fn Replica.accept_all(edit self, batch: [Edit]) {
 
   for at, next in batch {
     invariant @canvas == old @canvas and (old @log).is_prefix_of(@log)
+    invariant @saved_count == old @saved_count
     invariant every known in @log { (old @log).has(known) or batch.has(known) }
     invariant every author: DeviceId {
       (old @version).count_from(author) <= @version.count_from(author)
@@ -228,11 +263,12 @@ proof fn filtering_can_skip(log: [Edit], start: Size, have: Version) {
   if start < log.size { filtering_can_skip(log[..log.size - 1], start, have) }
 }
 
-// Replicas that have the same edits, in any order, have the same paint, orientation and frame.
+// Replicas that have saved the same edits, in any order, have the same paint, orientation and
+// frame.
 pub proof fn same_edits_make_the_same_picture(a: Replica, b: Replica) {
   require a.canvas == b.canvas
-  require every known in a.log { b.log.has(known) }
-  require every known in b.log { a.log.has(known) }
+  require every known in a.disk() { b.disk().has(known) }
+  require every known in b.disk() { a.disk().has(known) }
 
   claim a.picture.view == b.picture.view
   claim every cell: Cell { a.picture.marks.get(cell) == b.picture.marks.get(cell) }

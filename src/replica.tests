@@ -20,6 +20,7 @@ test "a device's first edit beats the many that it has received" {
   for next in tablet.log { phone.accept(next) }
   phone.record(0, dab(:blank))
   for next in phone.edits_beyond(tablet.version) { tablet.accept(next) }
+  tablet.save()
   expect tablet.picture.ink_at(corner) == :blank
   expect tablet.picture == phone.picture
 }
@@ -32,4 +33,34 @@ test "a peer is sent just what it lacks, however the authors' edits are interlea
   lacking = phone.log.filter(known => known.stamp.number > counts[known.stamp.author])
   expect phone.edits_beyond(theirs) == lacking
   expect phone.start_of_news(theirs) == if lacking == [] { 6 } else { phone.log.find(lacking[0]) }
+}
+
+type Step = make(Change) | hear(change: Change, author: Peer, time: u8) | save | crash
+type Peer = Int where 1 <= it <= 2
+
+test "a crash leaves just what a new replica would make of the disk" (steps: List<Step>) {
+  var phone = empty(), disk = List<Edit>()
+  for step in steps + [:crash] {
+    match step {
+      :make(change) => {
+        phone.record(0, change)
+        disk = phone.log
+      }
+      :hear(change, author, time) => {
+        stamp = Stamp { time, author, number: phone.version.count_from(author) + 1 }
+        phone.accept(Edit { stamp, change })
+      }
+      :save => {
+        phone.save()
+        disk = phone.log
+      }
+      :crash => {
+        phone.drop_unsaved()
+        var rebuilt = empty()
+        rebuilt.accept_all(disk)
+        rebuilt.save()
+        expect phone == rebuilt
+      }
+    }
+  }
 }

@@ -46,15 +46,17 @@ pub type Studio {
   claim every method { keeps_every_disk(old @devices, @devices) }
 
 pub spec fn is_saved_by_author(known: Edit, devices: [Device]) -> Bool {
-  known.stamp.author < devices.size and devices[known.stamp.author].node.disk.has(known)
+  known.stamp.author < devices.size and devices[known.stamp.author].node.disk().has(known)
 }
 
 pub spec fn keeps_every_disk(was: [Device], now: [Device]) -> Bool {
   now.size == was.size
-    and every id, device in was { device.node.disk.is_prefix_of(now[id].node.disk) }
+    and every id, device in was { device.node.disk().is_prefix_of(now[id].node.disk()) }
 }
 
 pub fn Studio.new(names: [Text], canvas: Frame, seed: Int) -> Studio {
+  claim have_saved_all(result.devices)
+
   devices =
     List.filled_by(names.size, id => Device { name: names[id], node: Node(id, names.size, canvas) })
   Studio { devices, network: Network(), rng: random.new(seed) }
@@ -63,6 +65,9 @@ pub fn Studio.new(names: [Text], canvas: Frame, seed: Int) -> Studio {
 pub fn Studio.run(edit self, action: Action) {
   // Each crash that's counted is a real reboot, and each reboot is counted.
   claim Node.reboot.calls.size == @crashes - old @crashes
+
+  // No step ends with an edit that's received but not yet drawn, so a report shows them all.
+  claim if have_saved_all(old @devices) { have_saved_all(@devices) }
 
   // When a sync ends, each connected device has saved all that any of them has, and they agree.
   claim if action is :sync { succeeds and have_converged(@devices) }
@@ -75,6 +80,10 @@ pub fn Studio.run(edit self, action: Action) {
   }
 }
 
+pub spec fn have_saved_all(devices: [Device]) -> Bool {
+  every device in devices { device.node.replica.has_saved_all() }
+}
+
 pub spec fn have_converged(devices: [Device]) -> Bool {
   every one in devices {
     every other in devices {
@@ -84,7 +93,7 @@ pub spec fn have_converged(devices: [Device]) -> Bool {
 }
 
 pub spec fn has_caught_up(node: Node, peer: Node) -> Bool {
-  (every known in peer.replica.log { node.disk.has(known) })
+  (every known in peer.replica.log { node.disk().has(known) })
     and node.replica.picture.agrees_with(peer.replica.picture)
 }
 
@@ -106,8 +115,25 @@ fn Studio.handle(edit self, id: DeviceId, event: Event) {
 }
 
 fn Studio.tick(edit self) {
-  for packet in @network.advance() { @deliver(packet) }
-  for id in 0..@devices.size { @tick_device(id) }
+  claim if have_saved_all(old @devices) { have_saved_all(@devices) }
+
+  for packet in @network.advance() {
+    invariant if have_saved_all(old @devices) {
+      every device in @devices { device.is_running or device.node.replica.has_saved_all() }
+    }
+
+    @deliver(packet)
+  }
+
+  for id in 0..@devices.size {
+    invariant if have_saved_all(old @devices) {
+      every at, device in @devices {
+        (device.is_running and at >= id) or device.node.replica.has_saved_all()
+      }
+    }
+
+    @tick_device(id)
+  }
 }
 
 fn Studio.deliver(edit self, packet: Packet) {
@@ -140,9 +166,7 @@ fn Studio.is_synced(self) -> Bool {
 
   prove every one in @devices {
     every other in @devices {
-      if one.node.has_saved_all() and one.node.replica.version == other.node.replica.version {
-        has_caught_up(one.node, other.node)
-      }
+      if look_synced(one.node, other.node) { has_caught_up(one.node, other.node) }
     }
   } by {
     equal_versions_suffice(self, one.node.id, other.node.id)
@@ -151,8 +175,15 @@ fn Studio.is_synced(self) -> Bool {
   first = @devices.first_where(device => device.is_connected()) else return true
   @devices.all(
     device => not device.is_connected()
-      or (device.node.has_saved_all() and device.node.replica.version == first.node.replica.version)
+      or (device.node.replica.has_saved_all()
+        and device.node.replica.version == first.node.replica.version)
   )
+}
+
+spec fn look_synced(node: Node, peer: Node) -> Bool {
+  node.replica.has_saved_all()
+    and peer.replica.has_saved_all()
+    and node.replica.version == peer.replica.version
 }
 
 // A version only counts edits, but each author's disk has just one edit for each number.
@@ -161,9 +192,7 @@ proof fn equal_versions_suffice(studio: Studio, id: DeviceId, peer_id: DeviceId)
 
   spec node = studio.devices[id].node
   spec peer = studio.devices[peer_id].node
-  claim if node.has_saved_all() and node.replica.version == peer.replica.version {
-    has_caught_up(node, peer)
-  }
+  claim if look_synced(node, peer) { has_caught_up(node, peer) }
 
   prove every author in studio.devices {
     replica.numbers_match(author.node.replica.log, author.node.replica.log)
@@ -174,7 +203,7 @@ proof fn equal_versions_suffice(studio: Studio, id: DeviceId, peer_id: DeviceId)
   prove replica.numbers_match(node.replica.log, peer.replica.log)
   replica.has_what_it_counts(node.replica, peer.replica)
   replica.has_what_it_counts(peer.replica, node.replica)
-  if node.replica.version == peer.replica.version {
+  if look_synced(node, peer) {
     replica.same_edits_make_the_same_picture(node.replica, peer.replica)
   }
 }

@@ -9,7 +9,7 @@ fn three_devices(seed: Int) -> Studio {
 
 fn dab(spot: Spot) -> Event { :perform(:draw(:filled, [Block { from: spot, to: spot }])) }
 
-fn Studio.saved_counts(self) -> List<Int> { @devices.map(device => Int(device.node.disk.size)) }
+fn Studio.saved_counts(self) -> List<Int> { @devices.map(device => Int(device.node.disk().size)) }
 
 test "devices that all paint at once in a storm lose nothing" {
   var studio = three_devices(each(0..20))
