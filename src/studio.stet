@@ -72,6 +72,9 @@ pub fn Studio.run(edit self, action: Action) {
   // When a sync ends, each connected device has saved all that any of them has, and they agree.
   claim if action is :sync { succeeds and have_converged(@devices) }
 
+  // It can't get there by cutting a device off.
+  claim if action is not :on(_, _) { keeps_connections(old @devices, @devices) }
+
   match action {
     :on(id, event) => @handle(id, event)
     :set_faults(faults) => @network.faults = faults
@@ -84,10 +87,18 @@ pub spec fn have_saved_all(devices: [Device]) -> Bool {
   every device in devices { device.node.replica.has_saved_all() }
 }
 
+pub spec fn keeps_connections(was: [Device], now: [Device]) -> Bool {
+  now.size == was.size and every id, device in was {
+    now[id].is_running == device.is_running and now[id].is_online == device.is_online
+  }
+}
+
 pub spec fn have_converged(devices: [Device]) -> Bool {
   every one in devices {
     every other in devices {
-      if one.is_connected() and other.is_connected() { has_caught_up(one.node, other.node) }
+      if one.is_running and one.is_online and other.is_running and other.is_online {
+        has_caught_up(one.node, other.node)
+      }
     }
   }
 }
@@ -115,6 +126,8 @@ fn Studio.handle(edit self, id: DeviceId, event: Event) {
 }
 
 fn Studio.tick(edit self) {
+  claim Node.reboot.calls.size == @crashes - old @crashes
+  claim keeps_connections(old @devices, @devices)
   claim if have_saved_all(old @devices) { have_saved_all(@devices) }
 
   for packet in @network.advance() {
