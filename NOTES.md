@@ -1,14 +1,22 @@
 # Notes
 
 ## Open questions
+- **Should a fill or a clear claim cells whose ink it doesn't change?** Here it does, like any other
+  stroke. So a `clear` on blank background, which does nothing on its own screen, can erase all that
+  another device drew there while they were apart, with no warning. Ignoring such cells would keep
+  that drawing, but then painting over a filled cell wouldn't protect it from an erasure elsewhere.
 - **Two devices turn the picture while apart. Do the turns add up?** Here they don't: one device's
-  orientation wins. An artist who rotates both devices to the right most likely wants one quarter
-  turn, and this way she always gets an orientation that she has seen.
+  orientation wins, even if one flipped and the other rotated. An artist who rotates both devices to
+  the right most likely wants one quarter turn, and this way she always gets an orientation that she
+  has seen.
 - **Two devices crop or resize while apart. Are the frames combined?** Here one frame wins whole,
   since two frames may not overlap at all. A turn and a crop never compete, so both take effect.
 - **Which of two competing edits wins?** The devices' clocks aren't trusted. An edit beats all that
   its device had seen. Otherwise the one with the longer chain of edits behind it wins, and on a
   tie, the one from the device that's named later. That may not be the one that was made last.
+- **Should the visible grid have a largest size?** The spec gives none, so each side may be up to a
+  billion. A slip such as `resize 10 1000000000` is accepted, and printing it uses up the machine's
+  memory. A limit would refuse that line. A blank 10,000 by 10,000 takes 3 seconds and 380 MB.
 - **Are there colors?** The spec's clues only give lengths, so a cell is filled or blank.
 
 ## Rules that must always hold
@@ -20,7 +28,6 @@
 6. No edit of mine is lost to a crash or a bad network, and each reaches every connected device.
 
 ## Other rules
-- A fill competes for each cell like any other stroke, even where it didn't change the cell's ink.
 - Painting, erasing or filling outside the visible grid is refused, and no part of it is done.
 - A hidden stroke is listed with only the cells that no later stroke has taken. Erasures are listed
   too. Its number counts all of its device's edits, including turns and crops. Cells that are side
@@ -34,5 +41,5 @@
   the frame. It compares all devices, even those that are offline or crashed.
 - Restarting a device doesn't put it online, and putting it online doesn't restart it. One that's
   both crashed and offline is shown as crashed.
-- The sheet reaches a billion cells each way, only so that coordinates can't overflow. Memory runs
-  out long before a visible grid gets that large.
+- The sheet reaches a billion cells each way, only so that coordinates can't overflow.
+- If a `faults` line names a fault twice, the last number counts.

@@ -29,7 +29,8 @@ The same `--seed` repeats a run exactly. The first example prints this, and the 
       phone's edit 1 painted 0,6
       phone's edit 2 painted 0,5
 
-It exits with 1 at a script's first mistake, and with 2 for a bad option or a failed read or write.
+It exits with 1 for a mistake in a script, and with 2 for a bad option or a failed read or write.
+Nothing is played until every line has been understood, and play stops at a step that's refused.
 
 ## Scripts
 
@@ -60,6 +61,9 @@ takes about 4 seconds and 330 MB.
 
 ## What's proved
 
+Here "later" and "oldest" go by the ranking in NOTES.md. For edits that were made on devices that
+were apart, that may not be the order in which they were made.
+
 - A stroke takes exactly the cells that were under it on its author's screen. On any device it marks
   those and no others, unless a later stroke holds them. Flips and rotations move each cell on the
   screen as they would on paper.
@@ -78,7 +82,7 @@ takes about 4 seconds and 330 MB.
 - A device's requests go to each of its peers in turn. Once it takes an answer, it has every edit
   that the peer had when it answered, unchanged, even if the answer came late or after a crash.
 - When a `sync` ends, each running, online device has saved every edit that any of them has, and
-  their pictures agree.
+  their pictures agree. A `sync` or a `wait` leaves every device as connected as it was.
 - The replicas are found to agree just if all devices have the same paint, hidden or not, the same
   orientation and the same frame, with each held by the same edit.
 
@@ -90,8 +94,9 @@ that return, so they don't rule out a panic, an endless loop or running out of m
 - That packets get through, so that a `sync` does end, despite loss, duplicates, reordering and
   crashes.
 - Which of two competing edits wins, when neither device had seen the other's.
-- That the simulator gives each step and packet to the right device, has the faults that were set,
-  and crashes a device between receiving edits and saving them.
+- That the simulator gives each step and packet to the right device, gives each device every tick,
+  has the faults that were set, and crashes a device between receiving edits and saving them.
+- That a step doesn't get slower with the edits and paint that came before it.
 - Reading scripts and options, making the blank canvas, and looking up a cell's ink.
 - The printed text: the grid, the clues, the last line, and each hidden stroke's author, number and
   blocks. Also that such a stroke is listed once, with its blocks joined and in reading order, and

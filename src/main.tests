@@ -97,6 +97,16 @@ test "show prints each device's own state, even if a later step is refused" with
   })
 }
 
+test "nothing is played if any line can't be understood" with scenarios {
+  with_tool(() => {
+    expect run_command("run -", input: "canvas 1 1\ndevices a\nshow\na paint 9,9\na fill")
+      == CommandResult {
+        exit_code: 1,
+        stderr: "canvas: line 5: expected `fill ROW,COLUMN`, but found `fill`\n",
+      }
+  })
+}
+
 test "replicas that only look alike are said to differ, until they sync" with scenarios {
   steps = each(
     "c offline\nc paint 1,2\na crop 1,1\nsync\na offline\nc online\nsync",  // Hidden paint.
