@@ -69,6 +69,77 @@ test "clearing a shape spares the part of it that's cropped away" with scenarios
   })
 }
 
+fn expect_report(input: Str, lines: [Str]) {
+  expect run_command("run -", input: input)
+    == CommandResult { exit_code: 0, stdout: lines.join("\n") + "\n" }
+}
+
+test "a clear on a blank spot spares a drawing that was made offline" with scenarios {
+  input = "canvas 3 3\ndevices phone tablet\nfaults\n"
+    + "phone offline\nphone paint 1,1:3,3\ntablet clear 1,1\nphone online\nsync\n"
+  shown = "3 rows, 3 columns, 1 edit\n    3 3 3\n3 | # # #\n3 | # # #\n3 | # # #\n"
+  with_tool(() => expect_report(input, [
+    "phone: {shown}",
+    "tablet: {shown}",
+    "Tick 3: the replicas agree. Packets: 8 sent, 0 lost, 0 duplicated. Crashes: 0.",
+  ]))
+}
+
+test "a fill on a filled spot doesn't bring back what was erased offline" with scenarios {
+  input = "canvas 2 3\ndevices phone tablet\nfaults\nphone paint 1,1:2,3\nsync\n"
+    + "phone offline\nphone erase 1,2\ntablet rotate right\ntablet fill 1,1\nphone online\nsync\n"
+  shown = "3 rows, 2 columns, 3 edits\n      1\n    3 1\n2 | # #\n1 | # .\n2 | # #\n"
+  with_tool(() => expect_report(input, [
+    "phone: {shown}",
+    "tablet: {shown}",
+    "Tick 5: the replicas agree. Packets: 16 sent, 0 lost, 0 duplicated. Crashes: 0.",
+  ]))
+}
+
+test "a fill or a clear that changes nothing takes no number and holds no cell" with scenarios {
+  input = "canvas 2 3\ndevices phone\nfaults\n"
+    + "phone paint 1,1:1,2\nphone fill 1,1\nphone clear 2,3\nphone paint 1,3\nphone crop 2,1:2,3\n"
+  with_tool(() => expect_report(input, [
+    "phone: 1 row, 3 columns, 3 edits\n    0 0 0\n0 | . . .",
+    "Outside the crop:\n  phone's edit 1 painted 0,1:0,2\n  phone's edit 2 painted 0,3\n",
+    "Tick 0: the replicas agree. Packets: 0 sent, 0 lost, 0 duplicated. Crashes: 0.",
+  ]))
+}
+
+test "an erasure of a blank cell, and a clear of a filled one, still compete" with scenarios {
+  input = "canvas 2 3\ndevices phone tablet\nfaults\nphone paint 2,1\nsync\nphone offline\n"
+    + "phone paint 1,1:2,3\ntablet erase 1,2\ntablet clear 2,1\nphone online\nsync\n"
+  shown = "2 rows, 3 columns, 4 edits\n      1 1 2\n1 1 | # . #\n  2 | . # #\n"
+  with_tool(() => expect_report(input, [
+    "phone: {shown}",
+    "tablet: {shown}",
+    "Tick 5: the replicas agree. Packets: 16 sent, 0 lost, 0 duplicated. Crashes: 0.",
+  ]))
+}
+
+test "a clear on an erased spot doesn't help its device win a later conflict" with scenarios {
+  with_tool(() => {
+    expect merged("1 2", [
+      "phone erase 1,1", "sync", "phone clear 1,1", "phone erase 1,2", "tablet paint 1,2",
+    ]) == [".#"]
+  })
+}
+
+test "a fill or a clear that would change nothing can still be refused" with scenarios {
+  outside = "that's outside the picture that this device shows"
+  crashed = "that device has crashed, so restart it first"
+  (steps, reason) = each(
+    ("a crop 1,2\na fill 1,0", outside),
+    ("a crop 1,1\na clear 1,2", outside),
+    ("a crash\na fill 1,1", crashed),
+    ("a crash\na clear 1,2", crashed),
+  )
+  with_tool(() => {
+    expect run_command("run -", input: "canvas 1 2\ndevices a\na paint 1,1\n{steps}")
+      == CommandResult { exit_code: 1, stderr: "canvas: line 5: {reason}\n" }
+  })
+}
+
 test "a stroke that another device cropped out is listed, and comes back" with scenarios {
   with_tool(() => {
     apart = "phone paint 1,2:1,4\ntablet resize 1 2"
