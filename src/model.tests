@@ -53,8 +53,8 @@ fn turned(grid: Grid, turn: Turn) -> Grid {
   }
 }
 
-// Returns a random gesture, and what it does to the paper.
-fn pick_gesture(sheet: Paper, edit rng: random.Rng) -> (Text, Deed) {
+// Returns a random gesture, and what it does to the paper, if anything.
+fn pick_gesture(sheet: Paper, edit rng: random.Rng) -> (Text, Deed?) {
   screen = sheet.screen()
   origin = screen_origin(sheet)
   (a, b) = (pick_place(screen, edit rng), pick_place(screen, edit rng))
@@ -68,7 +68,7 @@ fn pick_gesture(sheet: Paper, edit rng: random.Rng) -> (Text, Deed) {
     )
     1 => (
       "{if is_filled { "fill" } else { "clear" }} {spot(a)}",
-      :color(sheet.puddle(screen[a.0][a.1]), is_filled),
+      sheet.pour(screen[a.0][a.1], is_filled),
     )
     2 => (turn.name.replace("_", " "), :hold(turned(sheet.grid, turn)))
     3 => ("crop {spot(c, origin)}:{spot(d, origin)}", :reveal_only(rectangle(sheet.grid, c, d)))
@@ -211,11 +211,13 @@ test "every device shows what its sheet of paper would, after every step" {
       both = diaries[id] + diaries[peer].filter(entry => not diaries[id].has(entry))
       for device in [id, peer] { diaries[device] = both }
     } else {
-      (gesture, deed) = pick_gesture(replayed(diaries[id]), edit rng)
+      (gesture, effect) = pick_gesture(replayed(diaries[id]), edit rng)
       studio.run(script.parse_action("{names[id]} {gesture}".words().list(), names))
       latest = diaries[id].map(entry => entry.time).max() else 0
       number = diaries[id].count(entry => entry.author == id) + 1
-      diaries[id].push(Entry { time: latest + 1, author: id, number, deed })
+      if effect is some(deed) {
+        diaries[id].push(Entry { time: latest + 1, author: id, number, deed })
+      }
     }
 
     expect_same_as_paper(studio, diaries)

@@ -36,8 +36,13 @@ pub fn rotated(grid: Grid) -> Grid {
   List.filled_by(grid[0].size, column => grid.reversed().map(row => row[column]))
 }
 
+// A fill on a filled square does nothing, and nor does a clear on a blank one.
+pub fn Paper.pour(self, start: Int, is_filled: Bool) -> Deed? {
+  if @filled.has(start) == is_filled { none } else { :color(@puddle(start), is_filled) }
+}
+
 // Lets ink seep along the screen's rows and columns until it stops.
-pub fn Paper.puddle(self, start: Int) -> List<Int> {
+fn Paper.puddle(self, start: Int) -> List<Int> {
   lines = @screen() + rotated(@screen())
   var wet: List<Int> = [start], size_before = 0
   while wet.size > size_before {

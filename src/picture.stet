@@ -68,6 +68,13 @@ pub spec fn Picture.reflects(self, change: Change) -> Bool {
   }
 }
 
+// An artist would see the same grid in both.
+pub spec fn Picture.looks_like(self, other: Picture) -> Bool {
+  @view == other.view and every cell: Cell {
+    if @view.frame.has(cell) { @ink_at(cell) == other.ink_at(cell) }
+  }
+}
+
 // The same edit holds each cell, hidden or not, and the orientation and the frame.
 pub spec fn Picture.agrees_with(self, other: Picture) -> Bool {
   @view == other.view

@@ -75,6 +75,14 @@ pub fn Studio.run(edit self, action: Action) {
   // It can't get there by cutting a device off.
   claim if action is not :on(_, _) { keeps_connections(old @devices, @devices) }
 
+  // A fill or a clear that changes nothing on its own screen leaves no trace, so every later step
+  // and report is as it would be without it.
+  claim if action is :on(id, :perform(:flood(_, _))) {
+    if @devices[id].node.replica.picture.looks_like((old @devices)[id].node.replica.picture) {
+      identical(self, old self)
+    }
+  }
+
   match action {
     :on(id, event) => @handle(id, event)
     :set_faults(faults) => @network.faults = faults
