@@ -1,10 +1,6 @@
 # Notes
 
 ## Open questions
-- **Should a fill or a clear claim cells whose ink it doesn't change?** Here it does, like any other
-  stroke. So a `clear` on blank background, which does nothing on its own screen, can erase all that
-  another device drew there while they were apart, with no warning. Ignoring such cells would keep
-  that drawing, but then painting over a filled cell wouldn't protect it from an erasure elsewhere.
 - **Two devices turn the picture while apart. Do the turns add up?** Here they don't: one device's
   orientation wins, even if one flipped and the other rotated. An artist who rotates both devices to
   the right most likely wants one quarter turn, and this way she always gets an orientation that she
@@ -26,9 +22,12 @@
 4. The clues match the visible grid exactly.
 5. Devices that have the same edits show the same picture, in whatever order those arrived.
 6. No edit of mine is lost to a crash or a bad network, and each reaches every connected device.
+7. A fill or a clear that changes nothing on my screen changes nothing on any device, then or later.
+   Every report is as it would be without that line.
 
 ## Other rules
 - Painting, erasing or filling outside the visible grid is refused, and no part of it is done.
+- A fill or a clear that would change nothing is still refused there, or on a crashed device.
 - A hidden stroke is listed with only the cells that no later stroke has taken. Erasures are listed
   too. Its number counts all of its device's edits, including turns and crops. Cells that are side
   by side in a row are joined into a block, and no block spans two rows.

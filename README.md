@@ -40,7 +40,7 @@ crop. A BLOCK is a spot, or a rectangle such as `2,1:2,5`.
 
 | Line | What it does |
 |-|-|
-| `NAME paint BLOCK...`, `NAME erase BLOCK...` | Makes one stroke. |
+| `NAME paint BLOCK...`, `NAME erase BLOCK...` | Makes one stroke, which takes every cell that it names, even one that has that ink already. |
 | `NAME fill SPOT`, `NAME clear SPOT` | Paints or erases the visible region there. It doesn't spread diagonally. |
 | `NAME flip horizontal`, or `vertical` | Swaps left and right, or top and bottom. |
 | `NAME rotate right`, or `left` or `half` | Rotates the picture. Right is clockwise. |
@@ -52,6 +52,9 @@ crop. A BLOCK is a spot, or a rectangle such as `2,1:2,5`.
 | `wait TICKS` | Lets time pass. Packets only move during `wait` and `sync`. |
 | `sync` | Waits until the running, online devices have saved the same edits. |
 | `show` | Prints the report, which is also printed at the end. |
+
+A `fill` on a spot that its device shows as filled makes no edit, and nor does a `clear` on a blank
+one. Play goes on as if the line weren't there.
 
 `loss` and `duplicate` are percentages of packets, and `crash` is each device's chance of rebooting
 in a tick, all from 0 to 99. `delay` is the most ticks that a packet is held up.
@@ -67,7 +70,10 @@ were apart, that may not be the order in which they were made.
 - A stroke takes exactly the cells that were under it on its author's screen. On any device it marks
   those and no others, unless a later stroke holds them. Flips and rotations move each cell on the
   screen as they would on paper.
-- A fill takes exactly the joined region of one ink that was visible to its author.
+- A fill takes exactly the joined region of one ink that was visible to its author, or makes no edit
+  if that region has its ink already.
+- A fill or a clear that changes nothing on its own screen leaves every device, the network and the
+  random choices to come exactly as they were.
 - A crop frames exactly the cells under its block. A resize gives the screen that size, and moves no
   cell on it. Either is refused just if it would leave the sheet.
 - A gesture that isn't refused takes effect at once on its own device, whatever that has received.

@@ -30,24 +30,32 @@ pub spec fn Block.has(self, spot: Spot) -> Bool {
     and min(@from.column, @to.column) <= spot.column <= max(@from.column, @to.column)
 }
 
-pub fn translate(gesture: Gesture, seen: Picture) -> Change {
+// Returns none for a fill whose spot has its ink already. Its cells weren't chosen by the artist,
+// so a stroke over them could only undo work on other devices that she hasn't seen.
+pub fn translate(gesture: Gesture, seen: Picture) -> Change? {
   // A stroke has exactly the cells that were under it, and is only refused if it leaves the screen.
   claim if gesture is :draw(ink, blocks) {
     succeeds
         == (every block in blocks { seen.view.shows(block.from) and seen.view.shows(block.to) })
       and if succeeds {
-        result is :stroke(laid, cells) and laid == ink and are_under(cells.value, blocks, seen.view)
+        result is some(:stroke(laid, cells))
+          and laid == ink
+          and are_under(cells.value, blocks, seen.view)
       }
   }
 
-  // A fill has exactly the region that its author saw.
+  // A fill has exactly the region that its author saw, unless that has its ink already.
   claim if gesture is :flood(ink, spot) {
     succeeds == seen.view.shows(spot)
       and if succeeds {
-        result is :stroke(laid, cells)
-          and laid == ink
-          and seen.view.cell_at(spot) is some(start)
-          and cells.value == flood.region(seen, start)
+        seen.view.cell_at(spot) is some(start)
+          and if seen.ink_at(start) == ink {
+            result is none
+          } else {
+            result is some(:stroke(laid, cells))
+              and laid == ink
+              and cells.value == flood.region(seen, start)
+          }
       }
   }
 
@@ -59,7 +67,7 @@ pub fn translate(gesture: Gesture, seen: Picture) -> Change {
   claim if gesture is :crop(block) {
     succeeds == (seen.view.is_on_sheet(block.from) and seen.view.is_on_sheet(block.to))
       and if succeeds {
-        result is :reframe(frame)
+        result is some(:reframe(frame))
           and every cell: Cell { frame.has(cell) == block.has(seen.view.spot_of(cell)) }
       }
   }
@@ -68,7 +76,7 @@ pub fn translate(gesture: Gesture, seen: Picture) -> Change {
   claim if gesture is :resize(rows, columns) {
     succeeds == seen.view.is_on_sheet(Spot { row: rows, column: columns })
       and if succeeds {
-        result is :reframe(frame)
+        result is some(:reframe(frame))
           and is_resized(View { ..seen.view, frame }, seen.view, rows, columns)
       }
   }
@@ -81,7 +89,9 @@ pub fn translate(gesture: Gesture, seen: Picture) -> Change {
     :draw(ink, blocks) => :stroke(ink, Frozen.of(cells_under(blocks, seen.view)))
     :flood(ink, spot) => {
       if not seen.view.shows(spot) { fail Refusal.not_visible }
-      :stroke(ink, Frozen.of(flood.region(seen, cell_under(spot, seen.view))))
+      start = cell_under(spot, seen.view)
+      if seen.ink_at(start) == ink { return none }
+      :stroke(ink, Frozen.of(flood.region(seen, start)))
     }
     :turn(turn) => :orient(seen.view.orientation.turned(turn))
     :crop(block) => :reframe(frame_under(block, seen.view))

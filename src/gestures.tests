@@ -5,12 +5,15 @@ fn span(from: (Position, Position), to: (Position, Position)) -> Block {
   Block { from: Spot { row: from.0, column: from.1 }, to: Spot { row: to.0, column: to.1 } }
 }
 
-// Two rows of three, which show as three rows of two.
-fn rotated() -> Picture {
-  var seen = sketch(["...", "..."])
-  seen.apply(edit_at(2, translate(:turn(:rotate_right), seen)))
+fn sketch_after(gesture: Gesture, rows: [Str]) -> Picture {
+  var seen = sketch(rows)
+  change = translate(gesture, seen) else panic("the gesture makes an edit")
+  seen.apply(edit_at(2, change))
   seen
 }
+
+// Two rows of three, which show as three rows of two.
+fn rotated() -> Picture { sketch_after(:turn(:rotate_right), ["...", "..."]) }
 
 test "the top row of a rotated picture is the left column of the sheet" {
   top_row = each(span((1, 1), (1, 2)), span((1, 2), (1, 1)))
@@ -30,8 +33,7 @@ test "a crop can grow the frame, as far as the sheet reaches" {
 }
 
 test "a resize reaches the sheet's edge sooner after a crop" {
-  var seen = sketch([".."])
-  seen.apply(edit_at(2, translate(:crop(span((1, 2), (1, 2))), seen)))
+  seen = sketch_after(:crop(span((1, 2), (1, 2))), [".."])
   expect translate(:resize(1, reach - 1), seen)
     == :reframe(Frame { left: 2, top: 1, right: reach, bottom: 1 })
   expect translate(:resize(1, reach), seen) fails :off_the_sheet

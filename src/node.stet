@@ -32,23 +32,24 @@ pub fn Node.new(id: DeviceId, device_count: Size, canvas: Frame) -> Node {
 pub fn Node.disk(self) -> [Edit] { @replica.disk() }
 
 pub fn Node.perform(edit self, gesture: Gesture) {
+  claim succeeds == (gestures.translate(gesture, old @replica.picture) succeeds)
   claim if fails { identical(self, old self) }
-  claim if succeeds {
-    @disk() == @replica.log and @disk().size == old @replica.log.size + 1
-  }
-
-  claim if succeeds {
-    @disk()[@disk().size - 1].change == gestures.translate(gesture, old @replica.picture)
-  }
-
-  claim if succeeds { @disk()[@disk().size - 1].stamp.author == @id }
   claim (old @replica.log).is_prefix_of(@replica.log)
 
   // The artist sees her gesture take effect, whatever this device has received from others.
-  claim if succeeds { @replica.picture.reflects(@disk()[@disk().size - 1].change) }
-  claim succeeds == (gestures.translate(gesture, old @replica.picture) succeeds)
+  claim if succeeds {
+    match gestures.translate(gesture, old @replica.picture) {
+      some(change) => @disk() == @replica.log
+        and @disk().size == old @replica.log.size + 1
+        and @disk()[@disk().size - 1].change == change
+        and @disk()[@disk().size - 1].stamp.author == @id
+        and @replica.picture.reflects(change)
+      none => identical(self, old self)
+    }
+  }
 
-  @replica.record(@id, gestures.translate(gesture, @replica.picture))
+  change = gestures.translate(gesture, @replica.picture) else return
+  @replica.record(@id, change)
 }
 
 // Returns the answer to send, if there is one. Received edits aren't saved until the next tick,

@@ -15,6 +15,7 @@ repeat() { yes "$2" | head -n "$1" | tr ';' '\n'; }
 for faults in 'faults' 'faults loss 20 duplicate 30 delay 3 crash 30'; do
   for step in 'wait 1' 'sync' 'a crash;a restart;wait 1' 'a offline;wait 1;a online' \
     'a paint 1,1;sync' 'b erase 1,1:2,2;wait 1' 'a fill 1,1;b clear 1,1;wait 1' \
+    'a clear 1,1;a fill 1,1;wait 1' \
     'a rotate right;b flip vertical;wait 1' 'a crop 1,1:2,2;c resize 2 2;wait 1'; do
     { cat history; echo "$faults"; repeat 100000 "$step"; echo sync; } > script
     timeout 30 "$PROGRAM" run script > out || {
