@@ -178,6 +178,42 @@ test "nothing is played if any line can't be understood" with scenarios {
   })
 }
 
+fn expect_too_large(line_number: Int, input: Str) {
+  expect run_command("run -", input: input) == CommandResult {
+    exit_code: 1,
+    stderr: "canvas: line {line_number}: a picture may show at most a million cells\n",
+  }
+}
+
+test "a canvas of over a million cells is refused" with scenarios {
+  size = each("1001 1000", "1 1000001", "100000 100000", "10000000000 1")
+  with_tool(() => expect_too_large(1, "canvas {size}\ndevices phone\nphone resize 2 2\n"))
+}
+
+test "nothing is played if a resize or a crop asks for over a million cells" with scenarios {
+  gesture = each(
+    "resize 10 1000000000",
+    "resize 101 9901",
+    "resize 1 99999999999999999999",
+    "crop 1000,1000:0,1",
+    "crop 1,1001:1000,1",
+    "crop -2000000000,-2000000000:2000000000,2000000000",
+    "crop 1,1:1,99999999999",
+    "crop -99999999999999999999,1:1,1",
+  )
+  input = "canvas 2 2\ndevices phone\nshow\nphone {gesture}\nphone resize 2 2\n"
+  with_tool(() => expect_too_large(4, input))
+}
+
+test "exactly a million cells are allowed, in any shape" with scenarios {
+  input = "canvas 1000 1000\ndevices phone\nfaults\nphone resize 1 1000000\nphone paint 1,1000000\n"
+    + "phone crop 1,999501:2000,1000000\nphone crop 1,499:2,500\n"
+  with_tool(() => expect_report(input, [
+    "phone: 2 rows, 2 columns, 4 edits\n    0 1\n1 | . #\n0 | . .\n",
+    "Tick 0: the replicas agree. Packets: 0 sent, 0 lost, 0 duplicated. Crashes: 0.",
+  ]))
+}
+
 test "replicas that only look alike are said to differ, until they sync" with scenarios {
   steps = each(
     "c offline\nc paint 1,2\na crop 1,1\nsync\na offline\nc online\nsync",  // Hidden paint.
