@@ -4,6 +4,11 @@
 // How far the sheet reaches in each direction. It only serves to keep arithmetic from overflowing.
 pub const reach = 1_000_000_000
 
+// The most cells that a picture may show. Hidden paint doesn't count.
+pub const max_cells = 1_000_000
+
+pub fn can_show(rows: Int, columns: Int) -> Bool { i128(rows) * columns <= max_cells }
+
 pub type Coordinate = Int where -reach <= it <= reach
 pub type Position = Int where -2 * reach <= it <= 2 * reach + 1
 pub type Side = Int where 1 <= it <= reach
@@ -19,7 +24,7 @@ pub Spot is Shown {
 
 // A rectangle of the sheet, including its edges.
 pub data Frame { left: Coordinate, top: Coordinate, right: Coordinate, bottom: Coordinate }
-  where left <= right and top <= bottom
+  where left <= right and top <= bottom, can_show(bottom - top + 1, right - left + 1)
 
 pub fn Frame.of_size(rows: Side, columns: Side) -> Frame {
   Frame { left: 1, top: 1, right: columns, bottom: rows }

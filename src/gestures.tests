@@ -29,14 +29,16 @@ test "a resize keeps the corner that's at the top left of the screen" {
 test "a crop can grow the frame, as far as the sheet reaches" {
   expect translate(:crop(span((0, 0), (2, 2))), sketch(["."]))
     == :reframe(Frame { left: 0, top: 0, right: 2, bottom: 2 })
-  expect translate(:crop(span((1, 1), (1, reach + 1))), sketch(["."])) fails :off_the_sheet
+  expect translate(:crop(span((1, reach - 1), (1, reach))), sketch(["."]))
+    == :reframe(Frame { left: reach - 1, top: 1, right: reach, bottom: 1 })
+  expect translate(:crop(span((1, reach), (1, reach + 1))), sketch(["."])) fails :off_the_sheet
 }
 
 test "a resize reaches the sheet's edge sooner after a crop" {
-  seen = sketch_after(:crop(span((1, 2), (1, 2))), [".."])
-  expect translate(:resize(1, reach - 1), seen)
-    == :reframe(Frame { left: 2, top: 1, right: reach, bottom: 1 })
-  expect translate(:resize(1, reach), seen) fails :off_the_sheet
+  seen = sketch_after(:crop(span((1, reach - 4), (1, reach - 4))), [".."])
+  expect translate(:resize(1, 5), seen)
+    == :reframe(Frame { left: reach - 4, top: 1, right: reach, bottom: 1 })
+  expect translate(:resize(1, 6), seen) fails :off_the_sheet
 }
 
 test "nobody paints what they can't see" {

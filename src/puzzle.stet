@@ -21,6 +21,9 @@ pub fn Puzzle.of(picture: Picture) -> Puzzle {
     }
   }
 
+  // No picture is too large to print, whatever edits it has merged.
+  claim every line in result.grid { result.grid.size * line.size <= 1_000_000 }
+
   // Each row and each column of that grid has its own clue.
   claim result.row_clues.size == view.rows() and result.column_clues.size == view.columns()
   claim every at, lengths in result.row_clues { lengths == clue(result.grid[at]) }
