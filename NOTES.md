@@ -10,9 +10,6 @@
 - **Which of two competing edits wins?** The devices' clocks aren't trusted. An edit beats all that
   its device had seen. Otherwise the one with the longer chain of edits behind it wins, and on a
   tie, the one from the device that's named later. That may not be the one that was made last.
-- **Should the visible grid have a largest size?** The spec gives none, so each side may be up to a
-  billion. A slip such as `resize 10 1000000000` is accepted, and printing it uses up the machine's
-  memory. A limit would refuse that line. A blank 10,000 by 10,000 takes 3 seconds and 380 MB.
 - **Are there colors?** The spec's clues only give lengths, so a cell is filled or blank.
 
 ## Rules that must always hold
@@ -24,6 +21,7 @@
 6. No edit of mine is lost to a crash or a bad network, and each reaches every connected device.
 7. A fill or a clear that changes nothing on my screen changes nothing on any device, then or later.
    Every report is as it would be without that line.
+8. No device ever shows more than a million cells, whatever it receives from the others.
 
 ## Other rules
 - Painting, erasing or filling outside the visible grid is refused, and no part of it is done.

@@ -53,6 +53,9 @@ crop. A BLOCK is a spot, or a rectangle such as `2,1:2,5`.
 | `sync` | Waits until the running, online devices have saved the same edits. |
 | `show` | Prints the report, which is also printed at the end. |
 
+A picture shows at most 1,000,000 cells, rows times columns, in any shape. A `canvas`, `resize` or
+`crop` that asks for more is a mistake, and nothing is played. Hidden paint doesn't count.
+
 A `fill` on a spot that its device shows as filled makes no edit, and nor does a `clear` on a blank
 one. Play goes on as if the line weren't there.
 
@@ -75,7 +78,8 @@ were apart, that may not be the order in which they were made.
 - A fill or a clear that changes nothing on its own screen leaves every device, the network and the
   random choices to come exactly as they were.
 - A crop frames exactly the cells under its block. A resize gives the screen that size, and moves no
-  cell on it. Either is refused just if it would leave the sheet.
+  cell on it. One of up to a million cells is refused just if it would leave the sheet.
+- No device shows more than a million cells, whatever it has received.
 - A gesture that isn't refused takes effect at once on its own device, whatever that has received.
 - Crops, resizes and turns change no paint. The list of hidden strokes has every stroke that holds a
   cell outside the crop, oldest first, with blocks that cover exactly those cells.
@@ -103,6 +107,7 @@ that return, so they don't rule out a panic, an endless loop or running out of m
 - That the simulator gives each step and packet to the right device, gives each device every tick,
   has the faults that were set, and crashes a device between receiving edits and saving them.
 - That a step doesn't get slower with the edits and paint that came before it.
+- That a line is refused for its size just if it asks for over a million cells.
 - Reading scripts and options, making the blank canvas, and looking up a cell's ink.
 - The printed text: the grid, the clues, the last line, and each hidden stroke's author, number and
   blocks. Also that such a stroke is listed once, with its blocks joined and in reading order, and

@@ -11,7 +11,9 @@ pub fn can_show(rows: Int, columns: Int) -> Bool { i128(rows) * columns <= max_c
 
 pub type Coordinate = Int where -reach <= it <= reach
 pub type Position = Int where -2 * reach <= it <= 2 * reach + 1
-pub type Side = Int where 1 <= it <= reach
+pub type Side = Int where 1 <= it <= max_cells
+
+pub data Extent { rows: Side, columns: Side } where can_show(rows, columns)
 
 pub data Cell { x: Coordinate, y: Coordinate }
 
@@ -27,10 +29,14 @@ pub data Frame { left: Coordinate, top: Coordinate, right: Coordinate, bottom: C
   where left <= right and top <= bottom, can_show(bottom - top + 1, right - left + 1)
 
 pub fn Frame.of_size(rows: Side, columns: Side) -> Frame {
+  proved require can_show(rows, columns)
+
   Frame { left: 1, top: 1, right: columns, bottom: rows }
 }
 
 pub fn Frame.between(a: Cell, b: Cell) -> Frame {
+  proved require can_show((a.y - b.y).abs() + 1, (a.x - b.x).abs() + 1)
+
   Frame { left: min(a.x, b.x), top: min(a.y, b.y), right: max(a.x, b.x), bottom: max(a.y, b.y) }
 }
 

@@ -1,7 +1,7 @@
 // Translates what the artist does on a screen into a change to the sheet.
 import ./edits { Change, Ink }
 import ./flood
-import ./geometry { Cell, Frame, Side, Spot, Turn, View }
+import ./geometry { Cell, Extent, Frame, Side, Spot, Turn, View, can_show }
 import ./picture { Picture }
 
 // A rectangle of the screen, by any two opposite corners.
@@ -13,12 +13,19 @@ pub Block is Shown {
   }
 }
 
+fn Block.rows(self) -> Int { (@from.row - @to.row).abs() + 1 }
+fn Block.columns(self) -> Int { (@from.column - @to.column).abs() + 1 }
+
+pub fn Block.fits_a_screen(self) -> Bool { can_show(@rows(), @columns()) }
+
+pub type Crop = Block where it.fits_a_screen()
+
 pub type Gesture =
   | draw(ink: Ink, blocks: List<Block>)
   | flood(ink: Ink, start: Spot)
   | turn(Turn)
-  | crop(Block)                        // It may reach past the screen's edges, to grow the frame.
-  | resize(rows: Side, columns: Side)  // The screen's top left corner stays where it is.
+  | crop(Crop)      // It may reach past the screen's edges, to grow the frame.
+  | resize(Extent)  // The screen's top left corner stays where it is.
 
 pub table Refusal | message: Str {
   not_visible     | "that's outside the picture that this device shows"
@@ -73,7 +80,7 @@ pub fn translate(gesture: Gesture, seen: Picture) -> Change? {
   }
 
   // A resize gives the screen that size and moves no cell on it. It's refused in the same way.
-  claim if gesture is :resize(rows, columns) {
+  claim if gesture is :resize(Extent { rows, columns }) {
     succeeds == seen.view.is_on_sheet(Spot { row: rows, column: columns })
       and if succeeds {
         result is some(:reframe(frame))
@@ -82,7 +89,7 @@ pub fn translate(gesture: Gesture, seen: Picture) -> Change? {
   }
 
   claim if fails {
-    if gesture is :crop(_) | :resize(_, _) { fails :off_the_sheet } else { fails :not_visible }
+    if gesture is :crop(_) | :resize(_) { fails :off_the_sheet } else { fails :not_visible }
   }
 
   match gesture {
@@ -95,7 +102,7 @@ pub fn translate(gesture: Gesture, seen: Picture) -> Change? {
     }
     :turn(turn) => :orient(seen.view.orientation.turned(turn))
     :crop(block) => :reframe(frame_under(block, seen.view))
-    :resize(rows, columns) => {
+    :resize(Extent { rows, columns }) => {
       block = Block { from: Spot { row: 1, column: 1 }, to: Spot { row: rows, column: columns } }
       :reframe(frame_under(block, seen.view))
     }
@@ -117,6 +124,7 @@ pub spec fn is_resized(view: View, was: View, rows: Side, columns: Side) -> Bool
 fn cell_under(spot: Spot, view: View) -> Cell { view.cell_at(spot) else fail Refusal.off_the_sheet }
 
 fn frame_under(block: Block, view: View) -> Frame {
+  proved require block.fits_a_screen()
   claim if view.shows(block.from) and view.shows(block.to) { succeeds }
   claim if succeeds {
     every cell: Cell { result.has(cell) == block.has(view.spot_of(cell)) }
@@ -132,6 +140,7 @@ fn cells_under(blocks: [Block], view: View) -> List<Cell> {
   var cells = List<Cell>()
   for block in blocks {
     if not view.shows(block.from) or not view.shows(block.to) { fail Refusal.not_visible }
+    proof product_grows(block.rows(), block.columns(), view.rows(), view.columns())
     cells.append(frame_under(block, view).cells())
   }
 

@@ -22,7 +22,7 @@ test "the top row of a rotated picture is the left column of the sheet" {
 }
 
 test "a resize keeps the corner that's at the top left of the screen" {
-  expect translate(:resize(1, 4), rotated())
+  expect translate(:resize(Extent { rows: 1, columns: 4 }), rotated())
     == :reframe(Frame { left: 1, top: -1, right: 1, bottom: 2 })
 }
 
@@ -36,9 +36,9 @@ test "a crop can grow the frame, as far as the sheet reaches" {
 
 test "a resize reaches the sheet's edge sooner after a crop" {
   seen = sketch_after(:crop(span((1, reach - 4), (1, reach - 4))), [".."])
-  expect translate(:resize(1, 5), seen)
+  expect translate(:resize(Extent { rows: 1, columns: 5 }), seen)
     == :reframe(Frame { left: reach - 4, top: 1, right: reach, bottom: 1 })
-  expect translate(:resize(1, 6), seen) fails :off_the_sheet
+  expect translate(:resize(Extent { rows: 1, columns: 6 }), seen) fails :off_the_sheet
 }
 
 test "nobody paints what they can't see" {

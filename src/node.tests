@@ -1,3 +1,5 @@
+import ./geometry { Extent }
+
 fn one_of_three(id: DeviceId) -> Node { Node(id, 3, Frame.of_size(2, 3)) }
 
 fn pull(edit asker: Node, edit peer: Node) {
@@ -20,7 +22,7 @@ test "a node's own edit survives a crash, and its next one still gets through" {
 
 test "a crash loses what was received and not saved, and it's fetched again" {
   var phone = one_of_three(0), tablet = one_of_three(1)
-  phone.perform(:resize(5, 5))
+  phone.perform(:resize(Extent { rows: 5, columns: 5 }))
   pull(edit tablet, edit phone)
   tablet.reboot()
   expect tablet.replica.log.is_empty()
@@ -33,7 +35,7 @@ test "a crash loses what was received and not saved, and it's fetched again" {
 
 test "an edit is passed on by a node that didn't make it" {
   var phone = one_of_three(0), tablet = one_of_three(1), laptop = one_of_three(2)
-  phone.perform(:resize(5, 5))
+  phone.perform(:resize(Extent { rows: 5, columns: 5 }))
   pull(edit tablet, edit phone)
   pull(edit laptop, edit tablet)
   _ = laptop.tick(0)
@@ -42,7 +44,7 @@ test "an edit is passed on by a node that didn't make it" {
 
 test "an answer still brings every edit if it comes late, twice and after a crash" {
   var phone = one_of_three(0), tablet = one_of_three(1)
-  phone.perform(:resize(5, 5))
+  phone.perform(:resize(Extent { rows: 5, columns: 5 }))
   pull(edit tablet, edit phone)
   request = tablet.tick(1) else panic("the tablet has peers")
   for _ in 0..2 { phone.perform(:turn(:rotate_right)) }

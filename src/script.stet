@@ -1,6 +1,7 @@
 // Reads the scripts that drive a simulation. README.md lists their commands.
-import ./geometry { Frame, Position, Side, Spot }
-import ./gestures { Block, Gesture }
+import big { Integer }
+import ./geometry { Extent, Frame, Position, Side, Spot, can_show }
+import ./gestures { Block, Crop, Gesture }
 import ./network { Faults, Percent, Ticks }
 import ./studio { Action, Event }
 
@@ -12,6 +13,8 @@ pub data ScriptError { line_number: Int, message: Text }
 
 // What should have been on a line, and what was there.
 pub data Expected { wanted: Text, found: Text }
+
+pub data TooLarge {}
 
 const keywords: List<Text> = ["canvas", "devices", "faults", "wait", "sync", "show"]
 const canvas_usage = "`canvas ROWS COLUMNS`"
@@ -32,10 +35,12 @@ pub fn parse(text: Str) -> Script {
         steps.push(Step { line_number: at + 1, command: parse_command(words, names) })
       }
     } catch e {
-      fail ScriptError {
-        line_number: at + 1,
-        message: "expected {e.wanted}, but found `{e.found}`",
+      message: Text = match e {
+        Expected(bad) => "expected {bad.wanted}, but found `{bad.found}`"
+        TooLarge(_) => "a picture may show at most a million cells"
       }
+
+      fail ScriptError { line_number: at + 1, message }
     }
   }
 
@@ -53,7 +58,8 @@ pub fn parse(text: Str) -> Script {
 fn parse_canvas(words: [Str]) -> Frame {
   ["canvas", rows, columns] = words
     else fail Expected { wanted: canvas_usage, found: words.join(" ") }
-  Frame.of_size(parse_side(rows), parse_side(columns))
+  extent = parse_extent(rows, columns)
+  Frame.of_size(extent.rows, extent.columns)
 }
 
 fn parse_names(words: [Str]) -> List<Text> {
@@ -131,8 +137,8 @@ fn parse_gesture(words: [Str]) -> Gesture {
     ["rotate", "right"] => :turn(:rotate_right)
     ["rotate", "left"] => :turn(:rotate_left)
     ["rotate", "half"] => :turn(:rotate_half)
-    ["crop", block] => :crop(parse_block(block))
-    ["resize", rows, columns] => :resize(parse_side(rows), parse_side(columns))
+    ["crop", block] => :crop(parse_crop(block))
+    ["resize", rows, columns] => :resize(parse_extent(rows, columns))
     else => fail Expected { wanted: gesture_usage(words.first()), found: words.join(" ") }
   }
 }
@@ -147,6 +153,31 @@ table gesture_usage(verb: Str?) -> Str {
   some("crop")   => "`crop ROW,COLUMN:ROW,COLUMN`"
   some("resize") => "`resize ROWS COLUMNS`"
   else           => "paint, erase, fill, clear, flip, rotate, crop, resize, offline, online, crash or restart"
+}
+
+fn parse_crop(word: Str) -> Crop {
+  // A slip may put a corner too far out to be a Spot. Its size is still the mistake to report.
+  block = parse_block(word) catch e {
+    if measure(word) is some((rows, columns)) and to_extent(rows, columns) is none {
+      fail TooLarge {}
+    }
+
+    fail e
+  }
+
+  Crop.of(block) else fail TooLarge {}
+}
+
+// Counts the rows and the columns of ROW,COLUMN:ROW,COLUMN, even if its numbers don't fit an Int.
+fn measure(word: Str) -> (Integer, Integer)? {
+  (from, some(to)) = word.cut(':') else return none
+  (from_row, some(from_column)) = from.cut(',') else return none
+  (to_row, some(to_column)) = to.cut(',') else return none
+  (try count_between(from_row, to_row), try count_between(from_column, to_column))
+}
+
+fn count_between(from: Str, to: Str) -> Integer? {
+  (try Integer.parse_decimal(from)).sub(try Integer.parse_decimal(to)).abs().add_int(1)
 }
 
 fn parse_block(word: Str) -> Block {
@@ -164,9 +195,19 @@ fn parse_position(word: Str) -> Position {
   fail Expected { wanted: "the number of a row or a column", found: word }
 }
 
-fn parse_side(word: Str) -> Side {
-  if word.to_int() is some(number) and Side.of(number) is some(side) { return side }
-  fail Expected { wanted: "a size from 1 to a billion", found: word }
+fn parse_extent(rows: Str, columns: Str) -> Extent {
+  to_extent(parse_size(rows), parse_size(columns)) else fail TooLarge {}
+}
+
+fn parse_size(word: Str) -> Integer {
+  if Integer.parse_decimal(word) is some(size) and size.sign() > 0 { return size }
+  fail Expected { wanted: "a size from 1 to a million", found: word }
+}
+
+fn to_extent(row_count: Integer, column_count: Integer) -> Extent? {
+  rows = try Side.of(try row_count.to_int())
+  columns = try Side.of(try column_count.to_int())
+  if can_show(rows, columns) { Extent { rows, columns } } else { none }
 }
 
 fn parse_percent(word: Str) -> Percent {

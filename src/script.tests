@@ -35,7 +35,7 @@ test "a script begins with its canvas and its devices" {
   expect complaint("") == "1: expected `canvas ROWS COLUMNS`, but the script ended"
   expect complaint("canvas 1 1") == "2: expected `devices NAME...`, but the script ended"
   expect complaint("sync") == "1: expected `canvas ROWS COLUMNS`, but found `sync`"
-  expect complaint("canvas 0 1") == "1: expected a size from 1 to a billion, but found `0`"
+  expect complaint("canvas 0 1") == "1: expected a size from 1 to a million, but found `0`"
   expect complaint("canvas 1 1\ndevices a a")
     == "2: expected a name that isn't taken, but found `a`"
   expect complaint("canvas 1 1\ndevices sync")
@@ -51,9 +51,31 @@ test "a bad step says what was expected" {
     ("phone rotate up", "`rotate right|left|half`"),
     ("phone crop 1,1:", "ROW,COLUMN"),
     ("phone fill 1,99999999999", "the number of a row"),
+    ("phone crop 1,99999999998:2,99999999999", "the number of a row"),
+    ("phone resize 2000000 0", "a size from 1"),
+    ("phone resize -2000 -2000", "a size from 1"),
     ("faults loss 100", "a percentage"),
     ("faults loss", "loss, duplicate"),
     ("wait -1", "from 0 to 4294967295 ticks"),
   )
   expect complaint(header + line).starts_with("3: expected {wanted}")
+}
+
+type Offset = Int where -1_000_000_000 <= it <= 1_000_000_000
+
+test "a size is refused just if it's over a million cells" (side: Side, top: Offset, left: Offset) {
+  excess = each(0, 1)
+  other_side = 1_000_000 / side + excess
+  (rows, columns) = each((Int(side), other_side), (other_side, Int(side)))
+  (bottom, right) = (top + rows - 1, left + columns - 1)
+  text = each(
+    "\n\ncanvas {rows} {columns}\ndevices phone",
+    "{header}phone resize {rows} {columns}",
+    "{header}phone crop {top},{left}:{bottom},{right}",
+    "{header}phone crop {top},{right}:{bottom},{left}",
+    "{header}phone crop {bottom},{left}:{top},{right}",
+    "{header}phone crop {bottom},{right}:{top},{left}",
+  )
+  expect complaint(text)
+    == if excess == 0 { "accepted" } else { "3: a picture may show at most a million cells" }
 }

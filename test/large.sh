@@ -14,6 +14,19 @@ test "$(grep -c '^1000 |' out)" = 1998
 test "$(grep -cx "  phone's edit 1 painted 1000,1:1000,1000" out)" = 2
 grep -q 'the replicas agree' out
 
+# The widest and the tallest grids. The million cells that are hidden don't count toward the limit.
+"$PROGRAM" run - > out <<'SCRIPT'
+canvas 1 1000000
+devices phone tablet
+phone fill 1,1
+sync
+tablet crop 999000001,1:1000000000,1
+tablet fill 1,1
+SCRIPT
+grep -qx 'phone: 1 row, 1,000,000 columns, 1 edit' out
+test "$(grep -cx '1 | *#' out)" = 1000000
+grep -qx "  phone's edit 1 painted -998999999,1:-998999999,1000000" out
+
 "$PROGRAM" doodle --steps 10000 > out
 grep -q 'the replicas agree' out
 
