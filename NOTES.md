@@ -1,16 +1,7 @@
 # Notes
 
 ## Open questions
-- **Two devices turn the picture while apart. Do the turns add up?** Here they don't: one device's
-  orientation wins, even if one flipped and the other rotated. An artist who rotates both devices to
-  the right most likely wants one quarter turn, and this way she always gets an orientation that she
-  has seen.
-- **Two devices crop or resize while apart. Are the frames combined?** Here one frame wins whole,
-  since two frames may not overlap at all. A turn and a crop never compete, so both take effect.
-- **Which of two competing edits wins?** The devices' clocks aren't trusted. An edit beats all that
-  its device had seen. Otherwise the one with the longer chain of edits behind it wins, and on a
-  tie, the one from the device that's named later. That may not be the one that was made last.
-- **Are there colors?** The spec's clues only give lengths, so a cell is filled or blank.
+None.
 
 ## Rules that must always hold
 1. My stroke stays on the same part of the picture, however any device flips or rotates it.
@@ -24,6 +15,14 @@
 8. No device ever shows more than a million cells, whatever it receives from the others.
 
 ## Other rules
+- Competing edits are ranked, and the time of day has no part in that. An edit beats all that its
+  device had seen. Otherwise the one with the longer chain of edits behind it wins, and on a tie,
+  the one from the device that's named later.
+- Competing turns don't add up. One device's orientation wins, even if one flipped and the other
+  rotated.
+- Of two competing frames, from crops or resizes, one wins whole. A turn and a crop never compete,
+  so both take effect.
+- There are no colors. A cell is filled or blank.
 - Painting, erasing or filling outside the visible grid is refused, and no part of it is done.
 - A fill or a clear that would change nothing is still refused there, or on a crashed device.
 - A hidden stroke is listed with only the cells that no later stroke has taken. Erasures are listed

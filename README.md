@@ -60,7 +60,8 @@ A `fill` on a spot that its device shows as filled makes no edit, and nor does a
 one. Play goes on as if the line weren't there.
 
 `loss` and `duplicate` are percentages of packets, and `crash` is each device's chance of rebooting
-in a tick, all from 0 to 99. `delay` is the most ticks that a packet is held up.
+in a tick, all from 0 to 99. `delay` is the most ticks that a packet is held up. A very long one
+takes much memory, since every packet is kept until it arrives.
 
 A million cells on three devices take about a second and 240 MB, and a doodle of a million steps
 takes about 4 seconds and 330 MB.
