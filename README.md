@@ -63,8 +63,8 @@ one. Play goes on as if the line weren't there.
 in a tick, all from 0 to 99. `delay` is the most ticks that a packet is held up. A very long one
 takes much memory, since every packet is kept until it arrives.
 
-A million cells on three devices take about a second and 240 MB, and a doodle of a million steps
-takes about 4 seconds and 330 MB.
+A million cells on three devices take about a second and 240 MB as a square, or 2 seconds and 400 MB
+as a single line. A doodle of a million steps takes about 3 seconds and 270 MB.
 
 ## What's proved
 
@@ -81,7 +81,7 @@ were apart, that may not be the order in which they were made.
 - A crop frames exactly the cells under its block. A resize gives the screen that size, and moves no
   cell on it. One of up to a million cells is refused just if it would leave the sheet.
 - No device shows more than a million cells, whatever it has received.
-- A gesture that isn't refused takes effect at once on its own device, whatever that has received.
+- An edit takes effect at once on the device that made it, whatever that has received.
 - Crops, resizes and turns change no paint. The list of hidden strokes has every stroke that holds a
   cell outside the crop, oldest first, with blocks that cover exactly those cells.
 - The grid is exactly what's inside the crop, and each clue has the lengths of its line's runs.
