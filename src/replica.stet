@@ -181,7 +181,6 @@ fn Replica.start_of_news(self, theirs: Version) -> Size {
   }
 
   while not unfound.is_empty() {
-    invariant 0 <= start <= @log.size
     invariant every author: DeviceId {
       unfound.has(author) == (count_by(author, @log[..start]) > theirs.count_from(author))
     }
@@ -191,6 +190,7 @@ fn Replica.start_of_news(self, theirs: Version) -> Size {
     if stamp.number == theirs.count_from(stamp.author) + 1 { _ = unfound.swap_remove(stamp.author) }
   }
 
+  // Each author's edits are numbered in order, so a peer that has as many has the same ones.
   prove every known in @log[..start] { theirs.includes(known.stamp) } by {
     has_each_number(@log[..start], known.stamp.author, known.stamp.number)
   }
