@@ -1,7 +1,9 @@
 # Notes
 
 ## Open questions
-None.
+- The phone undoes an edit, it's redone, and then the tablet undoes it again. Is it "still undone"
+  for a plain `phone redo`? For now it is: all that counts is that the phone undid it since its own
+  last drawing edit, and that it's undone now.
 
 ## Rules that must always hold
 1. My stroke stays on the same part of the picture, however any device flips or rotates it.
@@ -13,11 +15,23 @@ None.
 7. A fill or a clear that changes nothing on my screen changes nothing on any device, then or later.
    Every report is as it would be without that line.
 8. No device ever shows more than a million cells, whatever it receives from the others.
+9. Every device shows exactly what its standing edits make, in whatever order the edits, undos and
+   redos arrived. An undo never takes away what another standing edit holds.
+10. An undo followed at once by its redo leaves my picture exactly as it was, hidden paint included.
 
 ## Other rules
 - Competing edits are ranked, and the time of day has no part in that. An edit beats all that its
   device had seen. Otherwise the one with the longer chain of edits behind it wins, and on a tie,
   the one from the device that's named later.
+- Undos and redos are ranked in the same way, and of those for one edit the highest decides. They
+  don't add up, so one redo answers the undos of two devices, if it outranks both.
+- An undone edit holds nothing. Each cell, the orientation and the frame goes to the highest ranked
+  standing edit that sets it, or else back to how the canvas began.
+- A drawing edit keeps its rank, its number, and the cells, orientation or frame that it was made
+  with. So undoing an outline doesn't spread its fill, undoing a turn shows nothing while a later
+  turn stands, and a redo doesn't cover later work.
+- A device's own drawing edit ends what its plain `redo` can pick, even if that edit is then undone.
+  Another device's doesn't, and nor does a fill or a clear that makes no edit.
 - Competing turns don't add up. One device's orientation wins, even if one flipped and the other
   rotated.
 - Of two competing frames, from crops or resizes, one wins whole. A turn and a crop never compete,
@@ -25,16 +39,19 @@ None.
 - There are no colors. A cell is filled or blank.
 - Painting, erasing or filling outside the visible grid is refused, and no part of it is done.
 - A fill or a clear that would change nothing is still refused there, or on a crashed device.
-- A hidden stroke is listed with only the cells that no later stroke has taken. Erasures are listed
-  too. Its number counts all of its device's edits, including turns and crops. Cells that are side
-  by side in a row are joined into a block, and no block spans two rows.
+- A hidden stroke is listed with only the cells that no later standing stroke has taken, and not at
+  all if it's undone. Erasures are listed too. Its number counts all of its device's edits,
+  including turns, crops, undos and redos. Cells that are side by side in a row are joined into a
+  block, and no block spans two rows.
+- A history lists a cell once for each stroke, even if the stroke named it twice.
 - A crash can lose edits that a device had only just received, and it fetches them again. A disk
   holds the edits and the picture that they make. A save is never torn or lost. A crashed device's
   report shows what its disk holds.
 - Packets that are on their way still arrive after their sender has left. One that reaches an
   offline or crashed device is dropped, and isn't counted as lost.
 - "The replicas agree" covers hidden paint too, and which edit holds each cell, the orientation and
-  the frame. It compares all devices, even those that are offline or crashed.
+  the frame. It compares all devices, even those that are offline or crashed. An undone edit holds
+  nothing, so a device that has one can agree with a device that never got it.
 - Restarting a device doesn't put it online, and putting it online doesn't restart it. One that's
   both crashed and offline is shown as crashed.
 - The sheet reaches a billion cells each way, only so that coordinates can't overflow.
