@@ -57,18 +57,20 @@ spec fn lists(found: Map<Mark, List<Cell>>, mark: Mark, cell: Cell) -> Bool {
   found.get(mark) is some(cells) and cells.has(cell)
 }
 
-fn blocks_over(cells: [Cell], view: View) -> List<Block> {
+pub fn blocks_over(cells: [Cell], view: View) -> List<Block> {
   claim every cell: Cell { covers(result, view.spot_of(cell)) == cells.has(cell) }
 
   row_blocks(cells.map(cell => view.spot_of(cell)))
 }
 
-// Puts the spots in reading order, and joins those that are side by side.
+// Puts the spots in reading order, and joins those that are side by side. A stroke whose blocks
+// overlap has some spots twice.
 fn row_blocks(take spots: List<Spot>) -> List<Block> {
   claim every spot: Spot { covers(result, spot) == (old spots).has(spot) }
   claim every block in result { is_in_one_row(block) }
 
   spots.sort_by(spot => (spot.row, spot.column))
+  spots.dedup()
   var blocks = List<Block>()
   for at, spot in spots {
     invariant every block in blocks { is_in_one_row(block) }

@@ -291,3 +291,42 @@ test "a damaged script is played or refused, and never panics" (position: u16, n
   if new_byte is some(byte) { input[index] = byte } else { input.truncate(index) }
   playback.play(input.utf8_lossy(), 1, _ => {}) catch e { expect e.line_number >= 1 }
 }
+
+// Plays some steps with no faults, and returns the lines of the first history that they print.
+fn history_after(canvas: Str, steps: [Str]) -> List<Text> {
+  input = "canvas {canvas}\ndevices phone tablet\nfaults\n{steps.join("\n")}"
+  run_command("run -", input: input).stdout.cut_text("\n\n").0.lines().map(line => Text(line))
+}
+
+test "a history has hidden and covered cells, once each, on the screen as it is now"
+    with scenarios {
+  with_tool(() => {
+    expect history_after("2 3", [
+      "phone paint 1,2:1,3 1,1:1,2 2,1 2,1",
+      "tablet crop 1,2:2,3",
+      "sync",
+      "phone clear 1,1",
+      "tablet rotate right",
+      "sync",
+      "tablet resize 1 1",
+      "tablet crash",
+      "tablet history",
+    ])
+      == [
+        "tablet's history:",
+        "  phone's edit 1 painted 0,1:0,2 1,2 2,2",
+        "  tablet's edit 1 framed 1,1:2,2",
+        "  phone's edit 2 erased 1,2 2,2",
+        "  tablet's edit 2 turned",
+        "  tablet's edit 3 framed 1,1",
+      ]
+  })
+}
+
+test "a history changes nothing that's printed after it" with scenarios {
+  with_tool(() => {
+    (start, end) = ("canvas 1 2\ndevices a history\na paint 1,1\n", "wait 50\nhistory erase 1,1")
+    expect run_command("run -", input: "{start}history history\n{end}").stdout
+      == "history's history:\n\n" + run_command("run -", input: start + end).stdout
+  })
+}

@@ -4,13 +4,15 @@ import ./report
 import ./script { ScriptError }
 import ./studio { Mistake, Studio }
 
-// Prints a report for each `show`, and one at the end. It stops at a step that can't be done.
+// Prints each `history`, a report for each `show`, and a report at the end. It stops at a step that
+// can't be done.
 pub fn play<E>(text: Str, seed: Int, print: fn(Str) fails E) {
   parsed = script.parse(text)
   var studio = Studio(parsed.names, parsed.canvas, seed)
   for step in parsed.steps {
     match step.command {
       :show => print(report.of_studio(studio) + "\n")
+      :history(id) => print(report.of_history(studio, id) + "\n")
       :act(action) => studio.run(action) catch e {
         message = match e {
           Refusal(refusal) => refusal.message

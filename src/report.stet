@@ -1,5 +1,8 @@
 // Lays out what the command prints.
+import ./edits { DeviceId, Ink, Stamp }
+import ./gestures { Block }
 import ./hidden
+import ./history
 import ./picture { Picture }
 import ./puzzle { Puzzle }
 import ./studio { Device, Studio }
@@ -80,10 +83,37 @@ fn of_hidden_strokes(picture: Picture, names: [Text]) -> Text {
   if entries.is_empty() { return "" }
   var text = "Outside the crop:\n"
   for hidden.Entry { mark, blocks } in entries {
-    verb = if mark.ink is :filled { "painted" } else { "erased" }
-    places = blocks.map(block => "{block}").join(" ")
-    text.add("  {names[mark.stamp.author]}'s edit {mark.stamp.number} {verb} {places}\n")
+    text.add("  {of_edit(mark.stamp, verb_for(mark.ink), blocks, names)}\n")
   }
 
+  text
+}
+
+pub fn of_history(studio: Studio, id: DeviceId) -> Text {
+  names = studio.devices.map(device => device.name)
+  replica = studio.devices[id].node.replica
+  var text = "{names[id]}'s history:\n"
+  for known in history.drawing_edits(replica.disk()) {
+    verb = match known.change {
+      :stroke(ink, _) => verb_for(ink)
+      :orient(_) => "turned"
+      :reframe(_) => "framed"
+    }
+
+    blocks = history.places(known.change, replica.picture.view)
+    text.add("  {of_edit(known.stamp, verb, blocks, names)}\n")
+  }
+
+  text
+}
+
+table verb_for(ink: Ink) -> Str {
+  :filled => "painted"
+  :blank  => "erased"
+}
+
+fn of_edit(stamp: Stamp, verb: Str, blocks: [Block], names: [Text]) -> Text {
+  var text = "{names[stamp.author]}'s edit {stamp.number} {verb}"
+  for block in blocks { text.add(" {block}") }
   text
 }

@@ -1,5 +1,6 @@
 // Reads the scripts that drive a simulation. README.md lists their commands.
 import big { Integer }
+import ./edits { DeviceId }
 import ./geometry { Extent, Frame, Position, Side, Spot, can_show }
 import ./gestures { Block, Crop, Gesture }
 import ./network { Faults, Percent, Ticks }
@@ -7,7 +8,7 @@ import ./studio { Action, Event }
 
 pub data Script { canvas: Frame, names: List<Text>, steps: List<Step> }
 pub data Step { line_number: Int, command: Command }
-pub type Command = act(Action) | show
+pub type Command = act(Action) | show | history(DeviceId)
 
 pub data ScriptError { line_number: Int, message: Text }
 
@@ -81,16 +82,21 @@ fn parse_names(words: [Str]) -> List<Text> {
 }
 
 fn parse_command(words: [Str], names: [Text]) -> Command {
-  if words is ["show"] { :show } else { :act(parse_action(words, names)) }
+  match words {
+    ["show"] => :show
+    [first, "history"] if find_device(first, names) is some(id) => :history(id)
+    else => :act(parse_action(words, names))
+  }
 }
+
+fn find_device(word: Str, names: [Text]) -> DeviceId? { names.find_where(name => name == word) }
 
 pub fn parse_action(words: [Str], names: [Text]) -> Action {
   match words {
     ["sync"] => :sync
     ["wait", ticks] => :wait(parse_ticks(ticks))
     ["faults", ..] => :set_faults(parse_faults(words[1..]))
-    [first, ..] if names.find_where(name => name == first) is some(id) =>
-      :on(id, parse_event(words[1..]))
+    [first, ..] if find_device(first, names) is some(id) => :on(id, parse_event(words[1..]))
     else => fail Expected {
       wanted: "a device's name, `faults`, `wait TICKS`, `sync` or `show`",
       found: words.join(" "),
@@ -144,15 +150,16 @@ fn parse_gesture(words: [Str]) -> Gesture {
 }
 
 table gesture_usage(verb: Str?) -> Str {
-  some("paint")  => "`paint BLOCK...`"
-  some("erase")  => "`erase BLOCK...`"
-  some("fill")   => "`fill ROW,COLUMN`"
-  some("clear")  => "`clear ROW,COLUMN`"
-  some("flip")   => "`flip horizontal|vertical`"
-  some("rotate") => "`rotate right|left|half`"
-  some("crop")   => "`crop ROW,COLUMN:ROW,COLUMN`"
-  some("resize") => "`resize ROWS COLUMNS`"
-  else           => "paint, erase, fill, clear, flip, rotate, crop, resize, offline, online, crash or restart"
+  some("paint")   => "`paint BLOCK...`"
+  some("erase")   => "`erase BLOCK...`"
+  some("fill")    => "`fill ROW,COLUMN`"
+  some("clear")   => "`clear ROW,COLUMN`"
+  some("flip")    => "`flip horizontal|vertical`"
+  some("rotate")  => "`rotate right|left|half`"
+  some("crop")    => "`crop ROW,COLUMN:ROW,COLUMN`"
+  some("resize")  => "`resize ROWS COLUMNS`"
+  some("history") => "`history`"
+  else            => "paint, erase, fill, clear, flip, rotate, crop, resize, history, offline, online, crash or restart"
 }
 
 fn parse_crop(word: Str) -> Crop {

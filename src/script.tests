@@ -47,6 +47,8 @@ test "a bad step says what was expected" {
   (line, wanted) = each(
     ("laptop crash", "a device's name"),
     ("phone", "paint, erase"),
+    ("laptop history", "a device's name"),
+    ("phone history 1", "`history`"),
     ("phone paint", "`paint BLOCK...`"),
     ("phone rotate up", "`rotate right|left|half`"),
     ("phone crop 1,1:", "ROW,COLUMN"),
