@@ -15,10 +15,28 @@ pub Stamp is Ordered
 
 pub type Ink = blank | filled
 
+pub type Revision = undo | redo
+
 pub type Change =
   // A fill travels as a stroke over the cells that it covered, and is never flooded again.
   | stroke(ink: Ink, cells: Frozen<List<Cell>>)
   | orient(Orientation)
   | reframe(Frame)
+  // Undoes or redoes a drawing edit, which is an edit of any of the other kinds.
+  | revise(Revision, target: Stamp)
 
 pub data Edit { stamp: Stamp, change: Change }
+
+pub fn Edit.is_drawing(self) -> Bool { @change is not :revise(_, _) }
+
+// What drawing edits compete for.
+pub type Part = cell(Cell) | orientation | frame
+
+pub fn Change.parts(self) -> List<Part> {
+  match self {
+    :stroke(_, cells) => cells.value.map(cell => Part.cell(cell))
+    :orient(_) => [:orientation]
+    :reframe(_) => [:frame]
+    :revise(_, _) => []
+  }
+}

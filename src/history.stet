@@ -5,10 +5,10 @@ import ./gestures { Block }
 import ./hidden { covers }
 
 pub fn drawing_edits(log: [Edit]) -> List<Edit> {
-  claim is_permutation(result, log)
+  claim is_permutation(result, log.filter(known => known.is_drawing()))
   claim every at in 1..result.size { result[at - 1].stamp <= result[at].stamp }
 
-  log.sorted_by(known => known.stamp)
+  log.filter(known => known.is_drawing()).sorted_by(known => known.stamp)
 }
 
 pub fn places(change: Change, view: View) -> List<Block> {
@@ -28,7 +28,7 @@ pub fn places(change: Change, view: View) -> List<Block> {
   match change {
     :stroke(_, cells) => hidden.blocks_over(cells.value, view)
     :reframe(frame) => [block_over(frame, view)]
-    :orient(_) => []
+    :orient(_) | :revise(_, _) => []
   }
 }
 

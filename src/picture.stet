@@ -1,6 +1,6 @@
-// The merge rule. Each cell, the orientation and the frame keeps what the edit with the greatest
-// stamp gave it, so neither the order of edits nor their repetition matters.
-import ./edits { Change, Edit, Ink, Stamp }
+// The merge rule. Each cell, the orientation and the frame keeps what the standing edit with the
+// greatest stamp gave it, so neither the order of edits nor their repetition matters.
+import ./edits { Change, Edit, Ink, Part, Stamp }
 import ./geometry { Cell, Frame, Orientation, View }
 
 // What a stroke left on a cell. An erased cell keeps a mark, so that older paint can't come back.
@@ -18,6 +18,14 @@ pub fn Picture.new(frame: Frame) -> Picture {
 }
 
 pub fn Picture.ink_at(self, cell: Cell) -> Ink { @marks.get(cell)?.ink else :blank }
+
+pub fn Picture.holder(self, part: Part) -> Stamp? {
+  match part {
+    :cell(cell) => @marks.get(cell)?.stamp
+    :orientation => @oriented_by
+    :frame => @framed_by
+  }
+}
 
 fn outranks(stamp: Stamp, holder: Stamp?) -> Bool {
   if holder is some(held) { stamp > held } else { true }
@@ -50,6 +58,27 @@ pub fn Picture.apply(edit self, next: Edit) {
       @view.frame = frame
       @framed_by = next.stamp
     }
+    :revise(_, _) => {}
+  }
+}
+
+// Takes a part from its holder, and gives it to an edit that sets it. With none, it goes back to
+// how the canvas began.
+pub fn Picture.hand_over(edit self, part: Part, heir: Frozen<Edit>?, canvas: Frame) {
+  match part {
+    :cell(cell) => if heir is some(Edit { stamp, change: :stroke(ink, _) }) {
+      @marks[cell] = Mark { ink, stamp }
+    } else {
+      @marks.swap_remove(cell)
+    }
+    :orientation => {
+      (@view.orientation, @oriented_by) = (Orientation {}, none)
+      if heir is some(turn) { @apply(turn.value) }
+    }
+    :frame => {
+      (@view.frame, @framed_by) = (canvas, none)
+      if heir is some(crop) { @apply(crop.value) }
+    }
   }
 }
 
@@ -65,6 +94,7 @@ pub spec fn Picture.reflects(self, change: Change) -> Bool {
     :stroke(ink, cells) => every cell in cells.value { @ink_at(cell) == ink }
     :orient(orientation) => @view.orientation == orientation
     :reframe(frame) => @view.frame == frame
+    :revise(_, _) => true
   }
 }
 
@@ -101,6 +131,7 @@ pub spec fn Picture.has_absorbed(self, known: Edit) -> Bool {
     }
     :orient(_) => not outranks(known.stamp, @oriented_by)
     :reframe(_) => not outranks(known.stamp, @framed_by)
+    :revise(_, _) => true
   }
 }
 

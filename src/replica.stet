@@ -1,9 +1,10 @@
 // One device's copy of the drawing: the edits that it knows, and the picture that they make.
 //
 // The picture is on the disk too, and an edit is only drawn as it's saved. So a crash has nothing
-// to undo or redraw, and only drops the end of the log.
+// to take back or redraw, and only drops the end of the log.
 import ./edits { Change, DeviceId, Edit, Stamp }
 import ./geometry { Cell, Frame }
+import ./ledger { Ledger }
 import ./picture { Picture }
 
 // A version vector: how many edits a replica has from each author. They're always the first ones.
@@ -24,6 +25,7 @@ pub type Replica {
   pub readonly saved_count: Size = 0,
   saved_version: Version = Version {},
   pub readonly picture: Picture,
+  pub readonly ledger: Ledger = Ledger(),
   clock: Size = 0,
 }
   claim @saved_count <= @log.size
@@ -59,7 +61,7 @@ pub fn Replica.save(edit self) {
     invariant @picture.is_merge_of(@canvas, @log[..at])
     invariant every known in @log[..at] { known.stamp.time <= @clock }
 
-    @picture.apply(@log[at])
+    @ledger.enter(@log[..at + 1], edit @picture, @canvas)
     @clock = max(@clock, @log[at].stamp.time)
   }
 

@@ -38,6 +38,16 @@ test "a peer is sent just what it lacks, however the authors' edits are interlea
 type Step = make(Change) | hear(change: Change, author: Peer, time: u8) | save | crash
 type Peer = Int where 1 <= it <= 2
 
+// A ledger has heaps, which `==` can't compare, so it's compared by its answers.
+fn expect_alike(a: Replica, b: Replica) {
+  expect (a.canvas, a.log, a.version, a.picture) == (b.canvas, b.log, b.version, b.picture)
+  expect (a.saved_count, a.saved_version, a.clock) == (b.saved_count, b.saved_version, b.clock)
+  expect a.ledger.verdicts == b.ledger.verdicts
+  for known in b.log {
+    expect a.ledger.find(a.log, known.stamp.author, known.stamp.number) == known
+  }
+}
+
 test "a crash leaves just what a new replica would make of the disk" (steps: List<Step>) {
   var phone = empty(), disk = List<Edit>()
   for step in steps + [:crash] {
@@ -59,7 +69,7 @@ test "a crash leaves just what a new replica would make of the disk" (steps: Lis
         var rebuilt = empty()
         rebuilt.accept_all(disk)
         rebuilt.save()
-        expect phone == rebuilt
+        expect_alike(phone, rebuilt)
       }
     }
   }

@@ -98,10 +98,12 @@ pub fn of_history(studio: Studio, id: DeviceId) -> Text {
       :stroke(ink, _) => verb_for(ink)
       :orient(_) => "turned"
       :reframe(_) => "framed"
+      :revise(_, _) => panic("a history has only drawing edits")
     }
 
     blocks = history.places(known.change, replica.picture.view)
-    text.add("  {of_edit(known.stamp, verb, blocks, names)}\n")
+    state = if replica.ledger.verdicts.is_undone(known.stamp) { " (undone)" } else { "" }
+    text.add("  {of_edit(known.stamp, verb, blocks, names)}{state}\n")
   }
 
   text
