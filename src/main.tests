@@ -330,3 +330,71 @@ test "a history changes nothing that's printed after it" with scenarios {
       == "history's history:\n\n" + run_command("run -", input: start + end).stdout
   })
 }
+
+test "one device undoes another's erase, and a crashed one lists what it had" with scenarios {
+  input = """
+    canvas 2 3
+    devices phone tablet
+    faults
+    phone offline
+    phone paint 1,1:1,3 2,1
+    tablet erase 1,1:2,2
+    tablet rotate right
+    phone online
+    sync
+    tablet crash
+    phone undo tablet 1
+    tablet history
+    tablet restart
+    sync
+    """
+  printed = """
+    tablet's history:
+      phone's edit 1 painted 1,1:1,2 2,2 3,2
+      tablet's edit 1 erased 1,1:1,2 2,1:2,2
+      tablet's edit 2 turned
+
+    phone: 3 rows, 2 columns, 4 edits
+        1 3
+    2 | # #
+    1 | . #
+    1 | . #
+
+    tablet: 3 rows, 2 columns, 4 edits
+        1 3
+    2 | # #
+    1 | . #
+    1 | . #
+
+    Tick 5: the replicas agree. Packets: 16 sent, 0 lost, 0 duplicated. Crashes: 1.
+    """
+  with_tool(() => expect_report(input, [printed]))
+}
+
+test "an undo or a redo is refused if its edit doesn't suit it" with scenarios {
+  (steps, reason) = each(
+    ("wait 0\na undo b 1", "can't undo: this device doesn't have that edit"),
+    ("sync\na redo b 1000000000", "can't redo: this device doesn't have that edit"),
+    ("sync\na undo b 2", "can't undo: that isn't a drawing edit"),
+    ("sync\na redo b 2", "can't redo: that isn't a drawing edit"),
+    ("sync\na undo b 1", "can't undo: that edit is undone already"),
+    ("b redo b 1\nb redo b 1", "can't redo: that edit stands already"),
+    ("b crash\nb redo b 1", "that device has crashed, so restart it first"),
+    ("b crash\nb undo b 7", "that device has crashed, so restart it first"),
+  )
+  with_tool(() => {
+    expect run_command("run -", input: "canvas 1 2\ndevices a b\nb paint 1,1\nb undo b 1\n{steps}")
+      == CommandResult { exit_code: 1, stderr: "canvas: line 6: {reason}\n" }
+  })
+}
+
+test "a device can't list or undo an edit that it hasn't received" with scenarios {
+  input = "canvas 1 2\ndevices phone tablet\nfaults\ntablet paint 1,1\nphone history\n"
+  with_tool(() => {
+    expect run_command("run -", input: input + "phone undo tablet 1\n") == CommandResult {
+      exit_code: 1,
+      stdout: "phone's history:\n\n",
+      stderr: "canvas: line 6: can't undo: this device doesn't have that edit\n",
+    }
+  })
+}

@@ -2,10 +2,11 @@
 //
 // A node keeps asking its peers for what it lacks, and remembers nothing about them. So no message
 // needs an acknowledgment, and whatever the network or a crash loses is simply asked for again.
-import ./edits { DeviceId, Edit }
+import ./edits { DeviceId, Edit, Revision }
 import ./geometry { Frame }
 import ./gestures { Gesture }
 import ./replica { Replica, Version, leaves_no_gap, numbers_match }
+import ./revisions { EditName }
 
 pub type Message = request(have: Version) | reply(missing: List<Edit>)
 
@@ -50,6 +51,10 @@ pub fn Node.perform(edit self, gesture: Gesture) {
 
   change = gestures.translate(gesture, @replica.picture) else return
   @replica.record(@id, change)
+}
+
+pub fn Node.revise(edit self, revision: Revision, named: EditName) {
+  @replica.record(@id, :revise(revision, revisions.target(revision, named, @replica)))
 }
 
 // Returns the answer to send, if there is one. Received edits aren't saved until the next tick,

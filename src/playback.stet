@@ -1,6 +1,7 @@
 // Runs a script on a simulated studio.
 import ./gestures { Refusal }
 import ./report
+import ./revisions { CannotRevise }
 import ./script { ScriptError }
 import ./studio { Mistake, Studio }
 
@@ -14,8 +15,9 @@ pub fn play<E>(text: Str, seed: Int, print: fn(Str) fails E) {
       :show => print(report.of_studio(studio) + "\n")
       :history(id) => print(report.of_history(studio, id) + "\n")
       :act(action) => studio.run(action) catch e {
-        message = match e {
+        message: Text = match e {
           Refusal(refusal) => refusal.message
+          CannotRevise(refused) => "can't {refused.revision.name}: {refused.obstacle.message}"
           Mistake(mistake) => mistake.message
         }
 

@@ -1,9 +1,10 @@
 // Reads the scripts that drive a simulation. README.md lists their commands.
 import big { Integer }
-import ./edits { DeviceId }
+import ./edits { DeviceId, Revision }
 import ./geometry { Extent, Frame, Position, Side, Spot, can_show }
 import ./gestures { Block, Crop, Gesture }
 import ./network { Faults, Percent, Ticks }
+import ./revisions { EditName, EditNumber }
 import ./studio { Action, Event }
 
 pub data Script { canvas: Frame, names: List<Text>, steps: List<Step> }
@@ -96,7 +97,7 @@ pub fn parse_action(words: [Str], names: [Text]) -> Action {
     ["sync"] => :sync
     ["wait", ticks] => :wait(parse_ticks(ticks))
     ["faults", ..] => :set_faults(parse_faults(words[1..]))
-    [first, ..] if find_device(first, names) is some(id) => :on(id, parse_event(words[1..]))
+    [first, ..] if find_device(first, names) is some(id) => :on(id, parse_event(words[1..], names))
     else => fail Expected {
       wanted: "a device's name, `faults`, `wait TICKS`, `sync` or `show`",
       found: words.join(" "),
@@ -122,14 +123,25 @@ fn parse_faults(words: [Str]) -> Faults {
   faults
 }
 
-fn parse_event(words: [Str]) -> Event {
+fn parse_event(words: [Str], names: [Text]) -> Event {
   match words {
     ["offline"] => :go_offline
     ["online"] => :go_online
     ["crash"] => :crash
     ["restart"] => :restart
+    [verb, author, number] if Revision.from_name(verb) is some(revision) =>
+      :revise(revision, parse_edit_name(author, number, names))
     else => :perform(parse_gesture(words))
   }
+}
+
+fn parse_edit_name(name: Str, digits: Str, names: [Text]) -> EditName {
+  author = find_device(name, names) else fail Expected { wanted: "a device's name", found: name }
+  if digits.to_int() is some(value) and EditNumber.of(value) is some(number) {
+    return EditName { author, number }
+  }
+
+  fail Expected { wanted: "an edit's number, from 1 to a billion", found: digits }
 }
 
 fn parse_gesture(words: [Str]) -> Gesture {
@@ -158,8 +170,10 @@ table gesture_usage(verb: Str?) -> Str {
   some("rotate")  => "`rotate right|left|half`"
   some("crop")    => "`crop ROW,COLUMN:ROW,COLUMN`"
   some("resize")  => "`resize ROWS COLUMNS`"
+  some("undo")    => "`undo [AUTHOR NUMBER]`"
+  some("redo")    => "`redo [AUTHOR NUMBER]`"
   some("history") => "`history`"
-  else            => "paint, erase, fill, clear, flip, rotate, crop, resize, history, offline, online, crash or restart"
+  else            => "paint, erase, fill, clear, flip, rotate, crop, resize, undo, redo, history, offline, online, crash or restart"
 }
 
 fn parse_crop(word: Str) -> Crop {

@@ -49,6 +49,12 @@ test "a bad step says what was expected" {
     ("phone", "paint, erase"),
     ("laptop history", "a device's name"),
     ("phone history 1", "`history`"),
+    ("phone undo tablet", "`undo [AUTHOR NUMBER]`"),
+    ("phone redo tablet 1 2", "`redo [AUTHOR NUMBER]`"),
+    ("phone undo laptop 1", "a device's name, but found `laptop`"),
+    ("phone undo tablet 0", "an edit's number"),
+    ("phone redo tablet 1000000001", "an edit's number"),
+    ("phone redo tablet 99999999999999999999", "an edit's number"),
     ("phone paint", "`paint BLOCK...`"),
     ("phone rotate up", "`rotate right|left|half`"),
     ("phone crop 1,1:", "ROW,COLUMN"),

@@ -1,13 +1,20 @@
 // The whole simulation: the artist's devices and the network between them. A seed fixes each run.
 import random
-import ./edits { DeviceId, Edit }
+import ./edits { DeviceId, Edit, Revision }
 import ./geometry { Frame }
 import ./gestures { Gesture }
 import ./network { Faults, Network, Ticks, happens }
 import ./node { Node, Packet }
 import ./replica
+import ./revisions { EditName }
 
-pub type Event = perform(Gesture) | go_offline | go_online | crash | restart
+pub type Event =
+  | perform(Gesture)
+  | revise(Revision, EditName)
+  | go_offline
+  | go_online
+  | crash
+  | restart
 
 pub type Action =
   | on(DeviceId, Event)
@@ -119,9 +126,10 @@ pub spec fn has_caught_up(node: Node, peer: Node) -> Bool {
 fn Studio.handle(edit self, id: DeviceId, event: Event) {
   edit device = @devices[id]
   match event {
-    :perform(_) | :crash if not device.is_running => fail Mistake.device_is_down
+    :perform(_) | :revise(_, _) | :crash if not device.is_running => fail Mistake.device_is_down
     :restart if device.is_running => fail Mistake.device_is_running
     :perform(gesture) => device.node.perform(gesture)
+    :revise(revision, named) => device.node.revise(revision, named)
     :go_offline => device.is_online = false
     :go_online => device.is_online = true
     :restart => device.is_running = true
