@@ -52,7 +52,7 @@ fn redrawn(log: [Edit]) -> Picture {
 
 // Only each author's own order is kept, so an undo often arrives before the edit that it names.
 test "a picture is what its standing edits make, in whatever order they arrive" {
-  var rng = random.new(each(0..200)), phone = Replica(canvas)
+  var rng = random.new(each(0..200)), phone = Replica(0, canvas)
   made = pick_edits(edit rng)
   while phone.log.size < made.size {
     author = rng.below(3)
@@ -66,7 +66,7 @@ test "a picture is what its standing edits make, in whatever order they arrive" 
 }
 
 test "an undo spares what other edits hold, and its redo puts everything back" {
-  var rng = random.new(each(0..50)), phone = Replica(canvas)
+  var rng = random.new(each(0..50)), phone = Replica(0, canvas)
   made = pick_edits(edit rng)
   phone.accept_all(made)
   phone.save()
@@ -83,7 +83,7 @@ test "an undo spares what other edits hold, and its redo puts everything back" {
 }
 
 test "an undo can't cancel an edit that's made after it" {
-  var phone = Replica(canvas)
+  var phone = Replica(0, canvas)
   next = Stamp { time: 2, author: 0, number: 1 }
   phone.accept(Edit {
     stamp: Stamp { time: 1, author: 1, number: 1 },

@@ -27,7 +27,7 @@ pub type Node {
   }
 
 pub fn Node.new(id: DeviceId, device_count: Size, canvas: Frame) -> Node {
-  Node { id, device_count, replica: Replica(canvas) }
+  Node { id, device_count, replica: Replica(id, canvas) }
 }
 
 pub fn Node.disk(self) -> [Edit] { @replica.disk() }
@@ -53,7 +53,7 @@ pub fn Node.perform(edit self, gesture: Gesture) {
   @replica.record(@id, change)
 }
 
-pub fn Node.revise(edit self, revision: Revision, named: EditName) {
+pub fn Node.revise(edit self, revision: Revision, named: EditName?) {
   @replica.record(@id, :revise(revision, revisions.target(revision, named, @replica)))
 }
 

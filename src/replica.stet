@@ -25,7 +25,7 @@ pub type Replica {
   pub readonly saved_count: Size = 0,
   saved_version: Version = Version {},
   pub readonly picture: Picture,
-  pub readonly ledger: Ledger = Ledger(),
+  pub readonly ledger: Ledger,
   clock: Size = 0,
 }
   claim @saved_count <= @log.size
@@ -48,7 +48,9 @@ pub type Replica {
     @canvas == old @canvas and (old self).disk().is_prefix_of(@disk())
   }
 
-pub fn Replica.new(canvas: Frame) -> Replica { Replica { canvas, picture: Picture(canvas) } }
+pub fn Replica.new(owner: DeviceId, canvas: Frame) -> Replica {
+  Replica { canvas, picture: Picture(canvas), ledger: Ledger(owner) }
+}
 
 pub fn Replica.disk(self) -> [Edit] { @log[..@saved_count] }
 

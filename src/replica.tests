@@ -1,10 +1,10 @@
-import ./edits { Ink }
+import ./edits { Ink, Revision }
 import ./geometry { Cell }
 
 const corner = Cell { x: 1, y: 1 }
 
 fn dab(ink: Ink) -> Change { :stroke(ink, Frozen.of([corner])) }
-fn empty() -> Replica { Replica(Frame.of_size(2, 2)) }
+fn empty() -> Replica { Replica(0, Frame.of_size(2, 2)) }
 
 test "a duplicate is ignored, and an edit that comes too soon is asked for again" {
   var phone = empty(), tablet = empty()
@@ -43,6 +43,10 @@ fn expect_alike(a: Replica, b: Replica) {
   expect (a.canvas, a.log, a.version, a.picture) == (b.canvas, b.log, b.version, b.picture)
   expect (a.saved_count, a.saved_version, a.clock) == (b.saved_count, b.saved_version, b.clock)
   expect a.ledger.verdicts == b.ledger.verdicts
+  for revision in Revision.all {
+    expect a.ledger.picks.next(revision) == b.ledger.picks.next(revision)
+  }
+
   for known in b.log {
     expect a.ledger.find(a.log, known.stamp.author, known.stamp.number) == known
   }

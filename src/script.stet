@@ -129,6 +129,7 @@ fn parse_event(words: [Str], names: [Text]) -> Event {
     ["online"] => :go_online
     ["crash"] => :crash
     ["restart"] => :restart
+    [verb] if Revision.from_name(verb) is some(revision) => :revise(revision, none)
     [verb, author, number] if Revision.from_name(verb) is some(revision) =>
       :revise(revision, parse_edit_name(author, number, names))
     else => :perform(parse_gesture(words))

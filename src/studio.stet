@@ -10,7 +10,7 @@ import ./revisions { EditName }
 
 pub type Event =
   | perform(Gesture)
-  | revise(Revision, EditName)
+  | revise(Revision, EditName?)  // With no name, the device picks the edit.
   | go_offline
   | go_online
   | crash
