@@ -7,6 +7,7 @@ import ./network { Faults }
 import ./paper { Deed, Grid, Paper, mirrored, rectangle, rotated }
 import ./puzzle { Puzzle }
 import ./report
+import ./revisions { CannotRevise }
 import ./script
 import ./studio { Studio }
 
@@ -18,9 +19,24 @@ fn oldest_first(diary: [Entry]) -> List<Entry> {
   diary.sorted_by(known => (known.time, known.author))
 }
 
+fn drawings(diary: [Entry]) -> List<Entry> {
+  oldest_first(diary).filter(entry => entry.deed is not :revise(_, _, _))
+}
+
+fn revision_of(drawn: Entry, is_undo: Bool) -> Deed { :revise(drawn.author, drawn.number, is_undo) }
+
+fn is_undone(drawn: Entry, diary: [Entry]) -> Bool {
+  (undo, redo) = (revision_of(drawn, true), revision_of(drawn, false))
+  oldest_first(diary.filter(entry => entry.deed == undo or entry.deed == redo)).last()?.deed == undo
+}
+
+fn standing(diary: [Entry]) -> List<Entry> {
+  drawings(diary).filter(entry => not is_undone(entry, diary))
+}
+
 fn replayed(diary: [Entry]) -> Paper {
   var sheet = Paper()
-  for entry in oldest_first(diary) { sheet.apply(entry.deed) }
+  for entry in standing(diary) { sheet.apply(entry.deed) }
   sheet
 }
 
@@ -80,6 +96,33 @@ fn pick_gesture(sheet: Paper, edit rng: random.Rng) -> (Text, Deed?) {
   }
 }
 
+fn plain_redo(id: Int, diary: [Entry]) -> Entry? {
+  for own in diary.filter(entry => entry.author == id).sorted_by(entry => -entry.number) {
+    if own.deed is not :revise(_, _, _) { break }
+    undid = diary.first_where(entry => own.deed == revision_of(entry, true)) else continue
+    if is_undone(undid, diary) { return undid }
+  }
+
+  none
+}
+
+// Returns a random undo or redo, and its edit, or none if it should be refused.
+fn pick_revision(id: Int, diary: [Entry], edit rng: random.Rng) -> (Text, Deed?) {
+  is_undo = rng.below(2) == 1
+  verb = if is_undo { "undo" } else { "redo" }
+  if rng.below(2) == 1 {
+    own = standing(diary).filter(entry => entry.author == id)
+    picked: Entry? = if is_undo { own.max_by(entry => entry.number) } else { plain_redo(id, diary) }
+    return (verb, picked.map(entry => revision_of(entry, is_undo)))
+  }
+
+  author = rng.below(3)
+  number = rng.between(1, diary.count(entry => entry.author == author) + 1)
+  candidates = drawings(diary).filter(entry => is_undone(entry, diary) != is_undo)
+  named = candidates.first_where(entry => entry.author == author and entry.number == number)
+  ("{verb} {names[author]} {number}", named.map(entry => revision_of(entry, is_undo)))
+}
+
 fn clues(grid: Grid, filled: [Int]) -> List<List<Int>> {
   grid.map(
     line => line
@@ -128,7 +171,7 @@ fn digits(clue: List<Int>) -> List<Text> {
 // Cuts each entry down to what no later one has redone, and drops it if nothing is left.
 fn surviving(diary: [Entry]) -> List<Entry> {
   var kept = List<Entry>(), taken = List<Int>()
-  for entry in oldest_first(diary).reversed() {
+  for entry in standing(diary).reversed() {
     match entry.deed {
       :color(squares, is_filled) => {
         left = squares.filter(square => not taken.has(square))
@@ -139,6 +182,7 @@ fn surviving(diary: [Entry]) -> List<Entry> {
       :reveal_only(_) => if not kept.any(later => later.deed is :reveal_only(_)) {
         kept.push(entry)
       }
+      :revise(_, _, _) => {}
     }
   }
 
@@ -175,6 +219,28 @@ fn printed_hidden_strokes(diary: [Entry], sheet: Paper) -> List<Text> {
   lines
 }
 
+fn printed_history(id: Int, diary: [Entry], sheet: Paper) -> Text {
+  var text = "{names[id]}'s history:\n"
+  for entry in drawings(diary) {
+    what: Text = match entry.deed {
+      :color(squares, true) => "painted {printed_blocks(squares, sheet)}"
+      :color(squares, false) => "erased {printed_blocks(squares, sheet)}"
+      :hold(_) => "turned"
+      :reveal_only(squares) => {
+        inside = sheet.grid.flat_map(row => row.filter(square => squares.has(square)))
+        spots = inside.map(square => spot(place_of(square, sheet), screen_origin(sheet)))
+        if spots is [only] { "framed {only}" } else { "framed {spots[0]}:{spots[spots.size - 1]}" }
+      }
+      :revise(_, _, _) => panic("that isn't a drawing")
+    }
+
+    state = if is_undone(entry, diary) { " (undone)" } else { "" }
+    text.add("  {names[entry.author]}'s edit {entry.number} {what}{state}\n")
+  }
+
+  text
+}
+
 fn expect_same_as_paper(studio: Studio, diaries: [List<Entry>]) {
   var lines = List<Text>()
   for id, diary in diaries {
@@ -194,15 +260,23 @@ fn expect_same_as_paper(studio: Studio, diaries: [List<Entry>]) {
   expect summary?.contains(if agree { "replicas agree" } else { "replicas differ" }) == true
 }
 
-// Devices only go online in pairs, so that the model knows exactly who has heard what.
 test "every device shows what its sheet of paper would, after every step" {
-  seed = each(0..100)
+  compare_with_paper(each(0..100), 60, revision_percent: 0)
+}
+
+test "so it does with undos and redos, which are refused just when the paper's are" {
+  set_time_limit(120s)
+  compare_with_paper(each(0..60), 120, revision_percent: 70)
+}
+
+// Devices only go online in pairs, so that the model knows exactly who has heard what.
+fn compare_with_paper(seed: Int, step_count: Size, revision_percent: Int) {
   var rng = random.stream(seed, 1), diaries = List.filled(3, List<Entry>())
   var studio = Studio(names, Frame.of_size(3, 4), seed)
   studio.run(:set_faults(Faults { loss: 40, duplicate: 30, delay: 8, crash: 25 }))
   for id in 0..3 { studio.run(:on(id, :go_offline)) }
 
-  for _ in 0..60 {
+  for _ in 0..step_count {
     (id, peer) = (rng.below(3), rng.below(3))
     if rng.below(3) == 0 {
       for device in [id, peer] { studio.run(:on(device, :go_online)) }
@@ -211,8 +285,20 @@ test "every device shows what its sheet of paper would, after every step" {
       both = diaries[id] + diaries[peer].filter(entry => not diaries[id].has(entry))
       for device in [id, peer] { diaries[device] = both }
     } else {
-      (gesture, effect) = pick_gesture(replayed(diaries[id]), edit rng)
-      studio.run(script.parse_action("{names[id]} {gesture}".words().list(), names))
+      revises = revision_percent > 0 and rng.below(100) < revision_percent
+      (gesture, effect) = if revises {
+        pick_revision(id, diaries[id], edit rng)
+      } else {
+        pick_gesture(replayed(diaries[id]), edit rng)
+      }
+
+      action = script.parse_action("{names[id]} {gesture}".words().list(), names)
+      if revises and effect is none {
+        expect studio.run(action) fails CannotRevise { .. }
+      } else {
+        studio.run(action)
+      }
+
       latest = diaries[id].map(entry => entry.time).max() else 0
       number = diaries[id].count(entry => entry.author == id) + 1
       if effect is some(deed) {
@@ -221,5 +307,6 @@ test "every device shows what its sheet of paper would, after every step" {
     }
 
     expect_same_as_paper(studio, diaries)
+    expect report.of_history(studio, id) == printed_history(id, diaries[id], replayed(diaries[id]))
   }
 }

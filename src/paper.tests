@@ -3,7 +3,11 @@
 
 pub type Grid = List<List<Int>>
 
-pub type Deed = color(squares: List<Int>, is_filled: Bool) | hold(Grid) | reveal_only(List<Int>)
+pub type Deed =
+  | color(squares: List<Int>, is_filled: Bool)
+  | hold(Grid)
+  | reveal_only(List<Int>)
+  | revise(author: Int, number: Int, is_undo: Bool)  // This only decides which others are applied.
 
 pub data Paper { grid: Grid, visible: List<Int>, filled: List<Int> = [] }
 
@@ -19,6 +23,7 @@ pub fn Paper.apply(edit self, deed: Deed) {
     :color(squares, false) => @filled.retain(square => not squares.has(square))
     :hold(grid) => @grid = grid
     :reveal_only(squares) => @visible = squares
+    :revise(_, _, _) => {}
   }
 }
 

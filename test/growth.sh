@@ -16,7 +16,9 @@ for faults in 'faults' 'faults loss 20 duplicate 30 delay 3 crash 30'; do
   for step in 'wait 1' 'sync' 'a crash;a restart;wait 1' 'a offline;wait 1;a online' \
     'a paint 1,1;sync' 'b erase 1,1:2,2;wait 1' 'a fill 1,1;b clear 1,1;wait 1' \
     'a clear 1,1;a fill 1,1;wait 1' \
-    'a rotate right;b flip vertical;wait 1' 'a crop 1,1:2,2;c resize 2 2;wait 1'; do
+    'a rotate right;b flip vertical;wait 1' 'a crop 1,1:2,2;c resize 2 2;wait 1' \
+    'a undo;wait 1' 'a undo;a redo;wait 1' 'c undo a 2;c redo a 2;wait 1' \
+    'b undo;a paint 2,2;a undo;a crash;a restart;sync'; do
     { cat history; echo "$faults"; repeat 100000 "$step"; echo sync; } > script
     timeout 30 "$PROGRAM" run script > out || {
       echo "'$step' after '$faults' failed or took too long"
