@@ -5,7 +5,8 @@
 import ./edits { DeviceId, Edit, Revision }
 import ./geometry { Frame }
 import ./gestures { Gesture }
-import ./replica { Replica, Version, leaves_no_gap, numbers_match }
+import ./numbering { numbers_are_unique, numbers_match }
+import ./replica { Replica, Version, leaves_no_gap }
 import ./revisions { EditName }
 
 pub type Message = request(have: Version) | reply(missing: List<Edit>)
@@ -171,6 +172,6 @@ pub fn one_answer_brings_every_edit(
 
   proof replica.version_grows_with_log(asker.replica, asker_later.replica)
   prove every known in peer.replica.log { asker_later.replica.version.includes(known.stamp) }
-  proof replica.numbers_are_unique(peer.replica.log)
+  proof numbers_are_unique(peer.replica.log)
   proof replica.has_what_it_counts(asker_later.replica, peer.replica)
 }

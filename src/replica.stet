@@ -5,6 +5,7 @@
 import ./edits { Change, DeviceId, Edit, Stamp }
 import ./geometry { Cell, Frame }
 import ./ledger { Ledger }
+import ./numbering { count_by, has_each_number, has_edit, is_numbered, numbers_match }
 import ./picture { Picture }
 
 // A version vector: how many edits a replica has from each author. They're always the first ones.
@@ -78,17 +79,6 @@ pub fn Replica.drop_unsaved(edit self) {
   @version = @saved_version
 }
 
-// Each author's edits appear in order, with none missing or repeated.
-pub spec fn is_numbered(log: [Edit]) -> Bool {
-  every at, known in log {
-    known.stamp.number == count_by(known.stamp.author, log[..at]) + 1
-  }
-}
-
-pub spec fn count_by(author: DeviceId, log: [Edit]) -> Int {
-  log.count(known => known.stamp.author == author)
-}
-
 // Makes an edit of this device's own, and saves it.
 pub fn Replica.record(edit self, author: DeviceId, take change: Change) {
   claim @log.size == old @log.size + 1 and (old @log).is_prefix_of(@log)
@@ -150,12 +140,6 @@ pub spec fn leaves_no_gap(have: Version, batch: [Edit]) -> Bool {
   }
 }
 
-pub spec fn has_edit(log: [Edit], author: DeviceId, number: Int) -> Bool {
-  any known in log {
-    known.stamp.author == author and known.stamp.number == number
-  }
-}
-
 fn Replica.awaits(self, stamp: Stamp) -> Bool {
   stamp.number == @version.count_from(stamp.author) + 1
 }
@@ -202,27 +186,6 @@ fn Replica.start_of_news(self, theirs: Version) -> Size {
   start
 }
 
-// No author has given one number to two different edits.
-pub spec fn numbers_match(log: [Edit], other_log: [Edit]) -> Bool {
-  every one in log {
-    every other in other_log {
-      if one.stamp.author == other.stamp.author and one.stamp.number == other.stamp.number {
-        one == other
-      }
-    }
-  }
-}
-
-pub proof fn numbers_are_unique(log: [Edit]) {
-  require is_numbered(log)
-  claim numbers_match(log, log)
-
-  if log.last() is some(last) {
-    numbers_are_unique(log[..log.size - 1])
-    has_each_number(log[..log.size - 1], last.stamp.author, last.stamp.number)
-  }
-}
-
 pub proof fn version_grows_with_log(earlier: Replica, later: Replica) {
   require earlier.log.is_prefix_of(later.log)
   claim every author: DeviceId {
@@ -237,13 +200,6 @@ pub proof fn has_what_it_counts(own: Replica, peer: Replica) {
   } by {
     has_each_number(own.log, known.stamp.author, known.stamp.number)
   }
-}
-
-proof fn has_each_number(log: [Edit], author: DeviceId, number: Int) {
-  require is_numbered(log)
-  claim has_edit(log, author, number) == (1 <= number <= count_by(author, log))
-
-  if log.size > 0 { has_each_number(log[..log.size - 1], author, number) }
 }
 
 proof fn filtering_leaves_no_gap(log: [Edit], have: Version) {

@@ -5,6 +5,7 @@ import ./geometry { Frame }
 import ./gestures { Gesture }
 import ./network { Faults, Network, Ticks, happens }
 import ./node { Node, Packet }
+import ./numbering { numbers_are_unique, numbers_match }
 import ./replica
 import ./revisions { EditName }
 
@@ -224,12 +225,12 @@ proof fn equal_versions_suffice(studio: Studio, id: DeviceId, peer_id: DeviceId)
   claim if look_synced(node, peer) { has_caught_up(node, peer) }
 
   prove every author in studio.devices {
-    replica.numbers_match(author.node.replica.log, author.node.replica.log)
+    numbers_match(author.node.replica.log, author.node.replica.log)
   } by {
-    replica.numbers_are_unique(author.node.replica.log)
+    numbers_are_unique(author.node.replica.log)
   }
 
-  prove replica.numbers_match(node.replica.log, peer.replica.log)
+  prove numbers_match(node.replica.log, peer.replica.log)
   replica.has_what_it_counts(node.replica, peer.replica)
   replica.has_what_it_counts(peer.replica, node.replica)
   if look_synced(node, peer) {
