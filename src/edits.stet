@@ -29,10 +29,24 @@ pub data Edit { stamp: Stamp, change: Change }
 
 pub fn Edit.is_drawing(self) -> Bool { @change is not :revise(_, _) }
 
+pub spec fn Edit.revises(self, drawn: Stamp) -> Bool {
+  @change is :revise(_, target) and target == drawn
+}
+
 // What drawing edits compete for.
 pub type Part = cell(Cell) | orientation | frame
 
+pub spec fn Change.sets(self, part: Part) -> Bool {
+  match part {
+    :cell(cell) => self is :stroke(_, cells) and cells.has(cell)
+    :orientation => self is :orient(_)
+    :frame => self is :reframe(_)
+  }
+}
+
 pub fn Change.parts(self) -> List<Part> {
+  claim every part: Part { result.has(part) == @sets(part) }
+
   match self {
     :stroke(_, cells) => cells.value.map(cell => Part.cell(cell))
     :orient(_) => [:orientation]

@@ -2,10 +2,11 @@
 //
 // A node keeps asking its peers for what it lacks, and remembers nothing about them. So no message
 // needs an acknowledgment, and whatever the network or a crash loses is simply asked for again.
-import ./edits { DeviceId, Edit, Revision }
+import ./edits { DeviceId, Edit, Part, Revision }
 import ./geometry { Frame }
 import ./gestures { Gesture }
 import ./numbering { numbers_are_unique, numbers_match }
+import ./picks
 import ./replica { Replica, Version, leaves_no_gap }
 import ./revisions { EditName }
 
@@ -22,6 +23,7 @@ pub type Node {
   pub readonly device_count: Size,
   pub readonly replica: Replica,
 }
+  claim @replica.ledger.picks.owner == @id
   claim every method { (old self).disk().is_prefix_of(@disk()) }
   claim every method {
     @id == old @id and @device_count == old @device_count and @replica.canvas == old @replica.canvas
@@ -55,6 +57,19 @@ pub fn Node.perform(edit self, gesture: Gesture) {
 }
 
 pub fn Node.revise(edit self, revision: Revision, named: EditName?) {
+  claim succeeds == (revisions.target(revision, named, old @replica) succeeds)
+  claim if fails { identical(self, old self) }
+  claim (old @replica.log).is_prefix_of(@replica.log)
+
+  // It's an edit like any other, and takes effect at once, whatever this device has received.
+  claim if revisions.target(revision, named, old @replica) returns target {
+    @disk() == @replica.log
+      and @disk().size == old @replica.log.size + 1
+      and @disk()[@disk().size - 1].change == :revise(revision, target)
+      and @disk()[@disk().size - 1].stamp.author == @id
+      and @replica.is_undone(target) == (revision is :undo)
+  }
+
   @replica.record(@id, :revise(revision, revisions.target(revision, named, @replica)))
 }
 
@@ -174,4 +189,30 @@ pub fn one_answer_brings_every_edit(
   prove every known in peer.replica.log { asker_later.replica.version.includes(known.stamp) }
   proof numbers_are_unique(peer.replica.log)
   proof replica.has_what_it_counts(asker_later.replica, peer.replica)
+}
+
+// After an undo, its redo at once is never refused, and puts everything back. The redo may be
+// plain, or name the same edit. Nothing calls this: it only joins the steps for the proof.
+pub fn undo_and_redo(edit node: Node, named: EditName?, named_again: EditName?) -> Bool {
+  proved require node.replica.has_saved_all()  // That's so after each step of a Studio.
+  proved require if named_again is some(name)
+      and revisions.target(:undo, named, node.replica) returns target {
+    name.author == target.author and name.number == target.number
+  }
+
+  claim result and node.replica.picture.agrees_with(old node.replica.picture)
+
+  spec before = node.replica
+  node.revise(:undo, named) catch _ { return true }
+  spec between = node.replica
+  spec undo = between.disk()[between.disk().size - 1]
+  spec target = revisions.target(:undo, named, before)
+  proof replica.other_verdicts_stay(before, between, undo)
+  proof numbers_are_unique(between.log)
+  prove picks.is_last_redoable(undo, node.id, between.disk(), between.ledger.verdicts)
+  prove revisions.target(:redo, named_again, between) == target
+  node.revise(:redo, named_again) catch _ { return false }
+  proof replica.other_verdicts_stay(between, node.replica, node.disk()[node.disk().size - 1])
+  proof replica.only_standing_edits_count(node.replica, before)
+  true
 }

@@ -18,6 +18,12 @@ pub spec fn has_edit(log: [Edit], author: DeviceId, number: Int) -> Bool {
   }
 }
 
+pub spec fn comes_after(next: Edit, earlier: [Edit]) -> Bool {
+  every known in earlier {
+    if known.stamp.author == next.stamp.author { known.stamp.number < next.stamp.number }
+  }
+}
+
 // No author has given one number to two different
 pub spec fn numbers_match(log: [Edit], other_log: [Edit]) -> Bool {
   every one in log {

@@ -2,6 +2,7 @@
 // greatest stamp gave it, so neither the order of edits nor their repetition matters.
 import ./edits { Change, Edit, Ink, Part, Stamp }
 import ./geometry { Cell, Frame, Orientation, View }
+import ./verdicts { Verdicts }
 
 // What a stroke left on a cell. An erased cell keeps a mark, so that older paint can't come back.
 pub data Mark { ink: Ink, stamp: Stamp }
@@ -48,6 +49,14 @@ pub fn Picture.apply(edit self, next: Edit) {
     }
   }
 
+  claim every part: Part {
+    if next.change.sets(part) and outranks(next.stamp, (old self).holder(part)) {
+      @is_set_by(part, next)
+    } else {
+      @agrees_on(part, old self)
+    }
+  }
+
   match next.change {
     :stroke(ink, cells) => lay_mark(edit @marks, cells.value, Mark { ink, stamp: next.stamp })
     :orient(orientation) => if outranks(next.stamp, @oriented_by) {
@@ -65,6 +74,10 @@ pub fn Picture.apply(edit self, next: Edit) {
 // Takes a part from its holder, and gives it to an edit that sets it. With none, it goes back to
 // how the canvas began.
 pub fn Picture.hand_over(edit self, part: Part, heir: Frozen<Edit>?, canvas: Frame) {
+  proved require if heir is some(known) { known.change.sets(part) }
+  claim if heir is some(known) { @is_set_by(part, known.value) } else { @is_as_begun(part, canvas) }
+  claim every other: Part { other == part or @agrees_on(other, old self) }
+
   match part {
     :cell(cell) => if heir is some(Edit { stamp, change: :stroke(ink, _) }) {
       @marks[cell] = Mark { ink, stamp }
@@ -98,6 +111,20 @@ pub spec fn Picture.reflects(self, change: Change) -> Bool {
   }
 }
 
+pub proof fn reflects_what_it_holds(picture: Picture, known: Edit) {
+  require every part: Part {
+    if known.change.sets(part) { picture.is_set_by(part, known) }
+  }
+
+  claim picture.reflects(known.change)
+
+  prove if known.change is :orient(_) { picture.is_set_by(:orientation, known) }
+  prove if known.change is :reframe(_) { picture.is_set_by(:frame, known) }
+  prove every cell: Cell {
+    if known.change.sets(:cell(cell)) { picture.is_set_by(:cell(cell), known) }
+  }
+}
+
 // An artist would see the same grid in both.
 pub spec fn Picture.looks_like(self, other: Picture) -> Bool {
   @view == other.view and every cell: Cell {
@@ -113,45 +140,52 @@ pub spec fn Picture.agrees_with(self, other: Picture) -> Bool {
     and every cell: Cell { @marks.get(cell) == other.marks.get(cell) }
 }
 
+// The same edit holds the part in both, and has set it the same way.
+pub spec fn Picture.agrees_on(self, part: Part, other: Picture) -> Bool {
+  match part {
+    :cell(cell) => @marks.get(cell) == other.marks.get(cell)
+    :orientation =>
+      @oriented_by == other.oriented_by and @view.orientation == other.view.orientation
+    :frame => @framed_by == other.framed_by and @view.frame == other.view.frame
+  }
+}
+
 // What a picture should be once it has a log's edits. Nothing here depends on the log's order.
-pub spec fn Picture.is_merge_of(self, canvas: Frame, log: [Edit]) -> Bool {
-  (every known in log { @has_absorbed(known) })
-    and (every cell, mark in @marks {
-      any known in log { lays(known, cell, mark) }
-    })
-    and @has_orientation_from(log)
-    and @has_frame_from(canvas, log)
+pub spec fn Picture.is_merge_of(self, canvas: Frame, log: [Edit], verdicts: Verdicts) -> Bool {
+  every part: Part { @is_merged_at(part, canvas, log, verdicts) }
 }
 
-// All that the edit touches is held by it or by a later edit.
-pub spec fn Picture.has_absorbed(self, known: Edit) -> Bool {
-  match known.change {
-    :stroke(_, cells) => every cell in cells.value {
-      not outranks(known.stamp, @marks.get(cell)?.stamp)
+// The part is as the highest ranked standing edit that sets it says, or else as the canvas began.
+pub spec fn Picture.is_merged_at(
+  self,
+  part: Part,
+  canvas: Frame,
+  log: [Edit],
+  verdicts: Verdicts,
+) -> Bool {
+  (every known in log {
+    if known.change.sets(part) and not verdicts.is_undone(known.stamp) {
+      not outranks(known.stamp, @holder(part))
     }
-    :orient(_) => not outranks(known.stamp, @oriented_by)
-    :reframe(_) => not outranks(known.stamp, @framed_by)
-    :revise(_, _) => true
+  })
+    and match @holder(part) {
+      some(stamp) => not verdicts.is_undone(stamp) and any known in log { @is_set_by(part, known) }
+      none => @is_as_begun(part, canvas)
+    }
+}
+
+pub spec fn Picture.is_set_by(self, part: Part, known: Edit) -> Bool {
+  known.change.sets(part) and @holder(part) == known.stamp and match part {
+    :cell(cell) => known.change is :stroke(ink, _) and @ink_at(cell) == ink
+    :orientation => known.change == :orient(@view.orientation)
+    :frame => known.change == :reframe(@view.frame)
   }
 }
 
-pub spec fn lays(known: Edit, cell: Cell, mark: Mark) -> Bool {
-  known.stamp == mark.stamp
-    and known.change is :stroke(ink, cells)
-    and ink == mark.ink
-    and cells.has(cell)
-}
-
-pub spec fn Picture.has_orientation_from(self, log: [Edit]) -> Bool {
-  stamp = @oriented_by else return @view.orientation == Orientation {}
-  any known in log {
-    known.stamp == stamp and known.change == :orient(@view.orientation)
-  }
-}
-
-pub spec fn Picture.has_frame_from(self, canvas: Frame, log: [Edit]) -> Bool {
-  stamp = @framed_by else return @view.frame == canvas
-  any known in log {
-    known.stamp == stamp and known.change == :reframe(@view.frame)
+pub spec fn Picture.is_as_begun(self, part: Part, canvas: Frame) -> Bool {
+  @holder(part) is none and match part {
+    :cell(cell) => @ink_at(cell) == :blank
+    :orientation => @view.orientation == Orientation {}
+    :frame => @view.frame == canvas
   }
 }

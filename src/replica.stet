@@ -2,11 +2,14 @@
 //
 // The picture is on the disk too, and an edit is only drawn as it's saved. So a crash has nothing
 // to take back or redraw, and only drops the end of the log.
-import ./edits { Change, DeviceId, Edit, Stamp }
+import ./edits { Change, DeviceId, Edit, Part, Stamp }
 import ./geometry { Cell, Frame }
 import ./ledger { Ledger }
-import ./numbering { count_by, has_each_number, has_edit, is_numbered, numbers_match }
+import ./numbering {
+  count_by, has_each_number, has_edit, is_numbered, numbers_are_unique, numbers_match,
+}
 import ./picture { Picture }
+import ./verdicts { is_undone_in }
 
 // A version vector: how many edits a replica has from each author. They're always the first ones.
 pub data Version { counts: Map<DeviceId, Size> = Map() }
@@ -44,10 +47,12 @@ pub type Replica {
   claim every author: DeviceId {
     @saved_version.count_from(author) == count_by(author, @disk())
   }
-  claim @picture.is_merge_of(@canvas, @disk())
+  claim @ledger.is_from(@disk())
+  claim @picture.is_merge_of(@canvas, @disk(), @ledger.verdicts)
   claim every method {
     @canvas == old @canvas and (old self).disk().is_prefix_of(@disk())
   }
+  claim every method { @ledger.picks.owner == old @ledger.picks.owner }
 
 pub fn Replica.new(owner: DeviceId, canvas: Frame) -> Replica {
   Replica { canvas, picture: Picture(canvas), ledger: Ledger(owner) }
@@ -55,13 +60,20 @@ pub fn Replica.new(owner: DeviceId, canvas: Frame) -> Replica {
 
 pub fn Replica.disk(self) -> [Edit] { @log[..@saved_count] }
 
+pub fn Replica.is_undone(self, drawn: Stamp) -> Bool { @ledger.verdicts.is_undone(drawn) }
+
+pub spec fn Replica.has_standing(self, known: Edit) -> Bool {
+  @disk().has(known) and known.is_drawing() and not @is_undone(known.stamp)
+}
+
 pub fn Replica.has_saved_all(self) -> Bool { @saved_count == @log.size }
 
 pub fn Replica.save(edit self) {
   claim @log == old @log and identical(@version, old @version) and @disk() == @log
 
   for at in @saved_count..@log.size {
-    invariant @picture.is_merge_of(@canvas, @log[..at])
+    invariant @ledger.is_from(@log[..at]) and @ledger.picks.owner == old @ledger.picks.owner
+    invariant @picture.is_merge_of(@canvas, @log[..at], @ledger.verdicts)
     invariant every known in @log[..at] { known.stamp.time <= @clock }
 
     @ledger.enter(@log[..at + 1], edit @picture, @canvas)
@@ -88,6 +100,10 @@ pub fn Replica.record(edit self, author: DeviceId, take change: Change) {
   // It beats every edit that its author had seen.
   claim every known in old @log { known.stamp < @log[@log.size - 1].stamp }
   claim @picture.reflects(old change)
+  claim if old change is :revise(:redo, target) { not @is_undone(target) }
+  claim every known in old @log {
+    if old change == :revise(:undo, known.stamp) { @is_undone(known.stamp) }
+  }
 
   @save()  // This brings the clock up to date.
   stamp = Stamp { time: @clock + 1, author, number: @version.count_from(author) + 1 }
@@ -96,6 +112,19 @@ pub fn Replica.record(edit self, author: DeviceId, take change: Change) {
   // This can't wait for a tick. If a peer got the edit and a crash then lost it here, this device
   // would give its number to a different edit, and the two would never agree.
   @save()
+
+  // No undo outranks the new edit, so it stands, and it holds all that it sets.
+  spec made = @log[@log.size - 1]
+  prove @disk().has(made) and every known in @disk() { known == made or known.stamp < stamp }
+  prove not @is_undone(stamp)
+  prove every part: Part {
+    if made.change.sets(part) { @picture.is_set_by(part, made) }
+  } by {
+    prove @picture.is_merged_at(part, @canvas, @disk(), @ledger.verdicts)
+  }
+
+  proof the_highest_revision_decides(self)
+  proof picture.reflects_what_it_holds(@picture, made)
 }
 
 // Takes an edit only if it's the next from its author. An earlier one is a duplicate, and a later
@@ -233,4 +262,65 @@ pub proof fn same_edits_make_the_same_picture(a: Replica, b: Replica) {
   claim a.picture.view == b.picture.view
   claim every cell: Cell { a.picture.marks.get(cell) == b.picture.marks.get(cell) }
   claim a.picture.agrees_with(b.picture)
+
+  the_highest_revision_decides(a)
+  the_highest_revision_decides(b)
+  prove every target: Stamp {
+    is_undone_in(a.disk(), target) == is_undone_in(b.disk(), target)
+  }
+
+  only_standing_edits_count(a, b)
+}
+
+pub proof fn the_highest_revision_decides(replica: Replica) {
+  claim every target: Stamp {
+    replica.is_undone(target) == is_undone_in(replica.disk(), target)
+  }
+
+  numbers_are_unique(replica.log)
+  verdicts.follow_the_rule(replica.ledger.verdicts, replica.disk())
+}
+
+// A picture is just as it would be if its undone edits had never been made.
+pub proof fn only_standing_edits_count(a: Replica, b: Replica) {
+  require a.canvas == b.canvas
+  require every known: Edit { a.has_standing(known) == b.has_standing(known) }
+  claim a.picture.agrees_with(b.picture)
+
+  prove every part: Part { a.picture.agrees_on(part, b.picture) } by {
+    prove a.picture.is_merged_at(part, a.canvas, a.disk(), a.ledger.verdicts)
+    prove b.picture.is_merged_at(part, b.canvas, b.disk(), b.ledger.verdicts)
+    prove a.picture.holder(part) == b.picture.holder(part)
+  }
+
+  prove a.picture.agrees_on(:orientation, b.picture) and a.picture.agrees_on(:frame, b.picture)
+  prove every cell: Cell { a.picture.marks.get(cell) == b.picture.marks.get(cell) } by {
+    prove a.picture.agrees_on(:cell(cell), b.picture)
+  }
+}
+
+// A new edit changes whether another is undone only if it names that one.
+pub proof fn other_verdicts_stay(was: Replica, now: Replica, next: Edit) {
+  require now.disk() == was.disk() + [next]
+  claim now.ledger.verdicts.differ_only_by(next, was.ledger.verdicts)
+
+  the_highest_revision_decides(was)
+  the_highest_revision_decides(now)
+}
+
+// Wherever an undo came from, it takes nothing that another edit holds.
+pub proof fn an_undo_spares_other_edits(was: Replica, now: Replica, undo: Edit, target: Stamp) {
+  require now.canvas == was.canvas and now.disk() == was.disk() + [undo]
+  require undo.change == :revise(:undo, target)
+  claim every part: Part {
+    was.picture.holder(part) == target or now.picture.agrees_on(part, was.picture)
+  } by {
+    prove was.picture.is_merged_at(part, was.canvas, was.disk(), was.ledger.verdicts)
+    prove now.picture.is_merged_at(part, now.canvas, now.disk(), now.ledger.verdicts)
+  }
+
+  other_verdicts_stay(was, now, undo)
+  the_highest_revision_decides(was)
+  the_highest_revision_decides(now)
+  prove if was.is_undone(target) { now.is_undone(target) }
 }

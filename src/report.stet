@@ -102,7 +102,7 @@ pub fn of_history(studio: Studio, id: DeviceId) -> Text {
     }
 
     blocks = history.places(known.change, replica.picture.view)
-    state = if replica.ledger.verdicts.is_undone(known.stamp) { " (undone)" } else { "" }
+    state = if replica.is_undone(known.stamp) { " (undone)" } else { "" }
     text.add("  {of_edit(known.stamp, verb, blocks, names)}{state}\n")
   }
 
