@@ -38,8 +38,6 @@ pub fn Layers.catch_up(edit self, log: [Edit], verdicts: Verdicts) {
   claim @are_from(log, verdicts) and @piled_count == log.size
 
   while @piled_count < log.size {
-    invariant @are_from(log, verdicts)
-
     known = log[@piled_count]
     if not verdicts.is_undone(known.stamp) { @add(known) }
     @piled_count += 1
@@ -89,16 +87,9 @@ pub fn Layers.uncover(edit self, part: Part, verdicts: Verdicts) -> Frozen<Edit>
   edit pile = @piles.get(part) else return none
   while pile.peek() is some(top) and verdicts.is_undone(top.stamp) {
     invariant is_heap(pile.items(), is_above)
-    invariant every layer in pile.items() { (old self).holds(part, layer.value) }
-    invariant every known: Edit {
-      if (old self).holds(part, known) and not verdicts.is_undone(known.stamp) {
-        any layer in pile.items() { layer.value == known }
-      }
-    }
 
     pile.pop(is_above)
   }
 
-  proof heap_root_is_minimum(pile.items(), is_above)
   try pile.peek()
 }

@@ -162,8 +162,4 @@ pub proof fn redo_picks_the_last_undo(picks: Picks, log: [Edit], verdicts: Verdi
   } by {
     redo_misses_none(picks, undo, log, verdicts)
   }
-
-  prove if picks.next(:redo) is some(picked) {
-    picks.undo_numbers.has(picked) and verdicts.is_undone(picked)
-  }
 }

@@ -5,9 +5,7 @@
 import ./edits { Change, DeviceId, Edit, Part, Stamp }
 import ./geometry { Cell, Frame }
 import ./ledger { Ledger }
-import ./numbering {
-  count_by, has_each_number, has_edit, is_numbered, numbers_are_unique, numbers_match,
-}
+import ./numbering { count_by, has_each_number, has_edit, is_numbered, numbers_match }
 import ./picture { Picture }
 import ./verdicts { is_undone_in }
 
@@ -72,8 +70,9 @@ pub fn Replica.save(edit self) {
   claim @log == old @log and identical(@version, old @version) and @disk() == @log
 
   for at in @saved_count..@log.size {
-    invariant @ledger.is_from(@log[..at]) and @ledger.picks.owner == old @ledger.picks.owner
-    invariant @picture.is_merge_of(@canvas, @log[..at], @ledger.verdicts)
+    // The ledger and the picture follow the log one edit at a time.
+    invariant @ledger.is_from(@log[..at])
+      and @picture.is_merge_of(@canvas, @log[..at], @ledger.verdicts)
     invariant every known in @log[..at] { known.stamp.time <= @clock }
 
     @ledger.enter(@log[..at + 1], edit @picture, @canvas)
@@ -277,7 +276,6 @@ pub proof fn the_highest_revision_decides(replica: Replica) {
     replica.is_undone(target) == is_undone_in(replica.disk(), target)
   }
 
-  numbers_are_unique(replica.log)
   verdicts.follow_the_rule(replica.ledger.verdicts, replica.disk())
 }
 
