@@ -46,6 +46,10 @@ crop. A BLOCK is a spot, or a rectangle such as `2,1:2,5`.
 | `NAME rotate right`, or `left` or `half` | Rotates the picture. Right is clockwise. |
 | `NAME crop BLOCK` | Shows just that block. It may reach past the edges, to bring hidden paint back. |
 | `NAME resize ROWS COLUMNS` | Crops or grows from the top left corner, without scaling. |
+| `NAME undo AUTHOR NUMBER`, or `redo` | Undoes that drawing edit of device AUTHOR, or makes it stand again. NAME may be any device that has it. |
+| `NAME undo` | Undoes NAME's own highest-numbered drawing edit that stands. |
+| `NAME redo` | Of what NAME has undone since its own last drawing edit, and is still undone, redoes what it undid last. |
+| `NAME history` | Lists the device's drawing edits, lowest ranked first, with their places on its screen as it is now. |
 | `NAME offline`, `NAME online` | Cuts the device off, or reconnects it. |
 | `NAME crash`, `NAME restart` | Stops the device and wipes its memory, or starts it from its disk. |
 | `faults loss 20 duplicate 10 delay 4 crash 2` | Sets the faults, which begin as these. Any that's left out is turned off. |
@@ -59,21 +63,37 @@ A picture shows at most 1,000,000 cells, rows times columns, in any shape. A `ca
 A `fill` on a spot that its device shows as filled makes no edit, and nor does a `clear` on a blank
 one. Play goes on as if the line weren't there.
 
+A *drawing edit* is a stroke, fill, clear, turn, crop or resize, and it *stands* unless it's undone.
+An undo or a redo is an edit too, so it takes a number, works offline and is synced. It's refused on
+a crashed device, if there's nothing to pick, or if the named edit isn't on that device, isn't a
+drawing edit or is in that state already. A NUMBER is from 1 to a billion, and a history shows it:
+
+    phone's history:
+      phone's edit 1 painted 1,1:1,3 2,1
+      tablet's edit 1 erased 0,2 (undone)
+      tablet's edit 2 turned
+      phone's edit 2 framed 1,1:2,3
+
 `loss` and `duplicate` are percentages of packets, and `crash` is each device's chance of rebooting
 in a tick, all from 0 to 99. `delay` is the most ticks that a packet is held up. A very long one
 takes much memory, since every packet is kept until it arrives.
 
 A million cells on three devices take about a second and 240 MB as a square, or 2 seconds and 400 MB
-as a single line. A doodle of a million steps takes about 3 seconds and 270 MB.
+as a single line. A doodle of a million steps takes about 3 seconds and 320 MB.
+
+100,000 one-cell strokes and as many undos take about half a second. A device's first undo indexes
+every cell of its standing strokes, which takes memory from then on. Undoing a clear of a million
+cells on three devices takes about 2 seconds and 560 MB in all, or 9 seconds and 1.5 GB if there are
+twenty strokes of that size.
 
 ## What's proved
 
 Here "later" and "oldest" go by the ranking in NOTES.md. For edits that were made on devices that
 were apart, that may not be the order in which they were made.
 
-- A stroke takes exactly the cells that were under it on its author's screen. On any device it marks
-  those and no others, unless a later stroke holds them. Flips and rotations move each cell on the
-  screen as they would on paper.
+- A stroke takes exactly the cells that were under it on its author's screen. While it stands, it
+  marks those and no others on any device, unless a later stroke holds them. Flips and rotations
+  move each cell on the screen as they would on paper.
 - A fill takes exactly the joined region of one ink that was visible to its author, or makes no edit
   if that region has its ink already.
 - A fill or a clear that changes nothing on its own screen leaves every device, the network and the
@@ -82,6 +102,15 @@ were apart, that may not be the order in which they were made.
   cell on it. One of up to a million cells is refused just if it would leave the sheet.
 - No device shows more than a million cells, whatever it has received.
 - An edit takes effect at once on the device that made it, whatever that has received.
+- Each cell, the orientation and the frame is as the latest standing edit that sets it says, or else
+  as the canvas began, in whatever order the edits, undos and redos arrived. Of the undos and redos
+  of one edit, the latest decides.
+- An undo changes nothing that its own edit didn't hold. Its redo at once, plain or named, is never
+  refused, and puts back all paint, hidden or not, the orientation and the frame.
+- On a running device, an undo or a redo picks the edit that the table above says, and is refused
+  just if there's no such edit or it's in that state already. A refusal changes nothing.
+- A history has each of a log's drawing edits once, oldest first. A stroke's blocks cover exactly
+  its cells, and a frame's block goes from its top left to its bottom right.
 - Crops, resizes and turns change no paint. The list of hidden strokes has every stroke that holds a
   cell outside the crop, oldest first, with blocks that cover exactly those cells.
 - The grid is exactly what's inside the crop, and each clue has the lengths of its line's runs.
@@ -107,14 +136,18 @@ that return, so they don't rule out a panic, an endless loop or running out of m
 - Which of two competing edits wins, when neither device had seen the other's.
 - That the simulator gives each step and packet to the right device, gives each device every tick,
   has the faults that were set, and crashes a device between receiving edits and saving them.
-- That a step doesn't get slower with the edits and paint that came before it.
+- That a crashed device refuses an undo or a redo, and the words of each refusal.
+- That a step doesn't get much slower with the edits and paint that came before it. A report and a
+  history do, and an undo first indexes the edits that have come since the last one.
 - That a line is refused for its size just if it asks for over a million cells.
 - Reading scripts and options, making the blank canvas, and looking up a cell's ink.
 - The printed text: the grid, the clues, the last line, and each hidden stroke's author, number and
   blocks. Also that such a stroke is listed once, with its blocks joined and in reading order, and
-  that a stroke with no hidden cells isn't listed.
+  that a stroke with no hidden cells isn't listed. The same goes for a history's lines, its
+  `(undone)` marks, and that it lists the right device's disk.
 
 src/model.tests plays lines of a script on three devices and on three sheets of paper. After every
-step it compares the whole printed report, apart from the counts in its last line.
+step it compares the whole printed report, apart from the counts in its last line, and one device's
+history.
 
 Indexes, arithmetic and `require` lines that the compiler can't prove safe are checked at run time.
