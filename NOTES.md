@@ -1,9 +1,9 @@
 # Notes
 
 ## Open questions
-- The phone undoes an edit, it's redone, and then the tablet undoes it again. Is it "still undone"
-  for a plain `phone redo`? For now it is: all that counts is that the phone undid it since its own
-  last drawing edit, and that it's undone now.
+- What should `fit` do when the filled cells lie so far apart that their rectangle has over a
+  million cells? It can't keep both rule 8 and rule 11. For now it's refused, as a fit with no
+  filled cell is, with a message that gives the limit.
 
 ## Rules that must always hold
 1. My stroke stays on the same part of the picture, however any device flips or rotates it.
@@ -18,6 +18,9 @@
 9. Every device shows exactly what its standing edits make, in whatever order the edits, undos and
    redos arrived. An undo never takes away what another standing edit holds.
 10. An undo followed at once by its redo leaves my picture exactly as it was, hidden paint included.
+11. Once a fit is made, my screen shows every filled cell that my device has, and its first and last
+    rows and columns each have one.
+12. A fit changes no paint, and doesn't turn the picture.
 
 ## Other rules
 - Competing edits are ranked, and the time of day has no part in that. An edit beats all that its
@@ -32,10 +35,16 @@
   turn stands, and a redo doesn't cover later work.
 - A device's own drawing edit ends what its plain `redo` can pick, even if that edit is then undone.
   Another device's doesn't, and nor does a fill or a clear that makes no edit.
+- An edit is "still undone" for a plain `redo` if the device undid it since its own last drawing
+  edit, and it's undone now. That holds even if it was redone, and another device undid it again.
 - Competing turns don't add up. One device's orientation wins, even if one flipped and the other
   rotated.
-- Of two competing frames, from crops or resizes, one wins whole. A turn and a crop never compete,
-  so both take effect.
+- Of two competing frames, from crops, resizes or fits, one wins whole. A turn and a crop never
+  compete, so both take effect.
+- A fit is a crop to the smallest rectangle that holds every filled cell that its device has,
+  visible or hidden. Erased cells and undone paint don't count. With no filled cell it's refused.
+- A fit makes an edit even if the frame is that already. It keeps the frame that it was made with,
+  whatever paint arrives or is undone later.
 - There are no colors. A cell is filled or blank.
 - Painting, erasing or filling outside the visible grid is refused, and no part of it is done.
 - A fill or a clear that would change nothing is still refused there, or on a crashed device.
