@@ -1,4 +1,5 @@
 // Translates what the artist does on a screen into a change to the sheet.
+import ./bounds
 import ./edits { Change, Ink }
 import ./flood
 import ./geometry { Cell, Extent, Frame, Side, Spot, Turn, View, can_show }
@@ -26,10 +27,13 @@ pub type Gesture =
   | turn(Turn)
   | crop(Crop)      // It may reach past the screen's edges, to grow the frame.
   | resize(Extent)  // The screen's top left corner stays where it is.
+  | fit             // Crops to the filled cells, visible or hidden.
 
 pub table Refusal | message: Str {
   not_visible     | "that's outside the picture that this device shows"
   off_the_sheet   | "that's over a billion cells from where the picture began"
+  nothing_to_fit  | "can't fit: this device has no filled cell"
+  too_far_apart   | "can't fit: a picture may show at most a million cells"
 }
 
 pub spec fn Block.has(self, spot: Spot) -> Bool {
@@ -105,6 +109,10 @@ pub fn translate(gesture: Gesture, seen: Picture) -> Change? {
     :resize(Extent { rows, columns }) => {
       block = Block { from: Spot { row: 1, column: 1 }, to: Spot { row: rows, column: columns } }
       :reframe(frame_under(block, seen.view))
+    }
+    :fit => {
+      filled = bounds.of_filled_cells(seen) else fail Refusal.nothing_to_fit
+      :reframe(filled.to_frame() else fail Refusal.too_far_apart)
     }
   }
 }

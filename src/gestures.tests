@@ -45,3 +45,42 @@ test "nobody paints what they can't see" {
   expect translate(:draw(:filled, [span((1, 1), (1, 3))]), rotated()) fails :not_visible
   expect translate(:flood(:filled, Spot { row: 0, column: 1 }), rotated()) fails :not_visible
 }
+
+test "a fit frames the filled cells, however the picture is turned or cropped" {
+  gesture = each(
+    Gesture.turn(each(Turn.all)),
+    Gesture.crop(span((1, 1), (9, 2))),
+    Gesture.draw(:blank, [span((1, 1), (1, 5))]),
+  )
+  expect translate(:fit, sketch_after(gesture, [".....", "..#..", "...#.", ".#...", "....."]))
+    == :reframe(Frame { left: 2, top: 2, right: 4, bottom: 4 })
+}
+
+test "a fit needs a filled cell" {
+  expect translate(:fit, sketch([".."])) fails :nothing_to_fit
+  expect translate(:fit, sketch_after(:draw(:blank, [span((1, 1), (1, 1))]), [
+    "#.",
+  ])) fails :nothing_to_fit
+}
+
+fn fit_around(a: Cell, b: Cell) -> Change? {
+  var seen = sketch(["."])
+  seen.apply(edit_at(2, :stroke(:filled, Frozen.of([a, b]))))
+  translate(:fit, seen)
+}
+
+test "a fit may take a million cells in any shape, and no more" (side: Side) {
+  corner = Cell { x: 1, y: 1 }
+  other_side = 1_000_000 / side
+  expect fit_around(corner, Cell { x: side, y: other_side })
+    == :reframe(Frame { left: 1, top: 1, right: side, bottom: other_side })
+  expect fit_around(corner, Cell { x: side, y: other_side + 1 }) fails :too_far_apart
+  expect fit_around(corner, Cell { x: other_side + 1, y: side }) fails :too_far_apart
+}
+
+test "a fit works at the sheet's corners, but can't span them" {
+  (first, last) = (Cell { x: -reach, y: -reach }, Cell { x: reach, y: reach })
+  corner = each(first, last)
+  expect fit_around(corner, corner) == :reframe(Frame.between(corner, corner))
+  expect fit_around(first, last) fails :too_far_apart
+}

@@ -641,3 +641,55 @@ test "a plain redo picks an edit that was redone, if another device has undone i
     ]) == ["#."]
   })
 }
+
+test "a fit trims the blank margins" with scenarios {
+  input = "canvas 6 7\ndevices phone\nfaults\nphone paint 2,3:2,5 3,4 4,4:4,5\nphone fit\n"
+  with_tool(() => expect_report(input, [
+    "phone: 3 rows, 3 columns, 2 edits\n        1\n    1 3 1\n3 | # # #\n1 | . # .\n2 | . # #\n",
+    "Tick 0: the replicas agree. Packets: 0 sent, 0 lost, 0 duplicated. Crashes: 0.",
+  ]))
+}
+
+test "play stops at a fit with no filled cell" with scenarios {
+  input = "canvas 2 2\ndevices phone\nfaults\n"
+    + "phone paint 1,1\nphone erase 1,1\nshow\nphone fit\nshow\n"
+  with_tool(() => {
+    expect run_command("run -", input: input) == CommandResult {
+      exit_code: 1,
+      stdout: "phone: 2 rows, 2 columns, 2 edits\n    0 0\n0 | . .\n0 | . .\n\n"
+        + "Tick 0: the replicas agree. Packets: 0 sent, 0 lost, 0 duplicated. Crashes: 0.\n\n",
+      stderr: "canvas: line 7: can't fit: this device has no filled cell\n",
+    }
+  })
+}
+
+test "play stops at a fit of over a million cells" with scenarios {
+  input = "canvas 1 1\ndevices a b\n"
+    + "a paint 1,1\nb crop 1001,1000\nb paint 1,1\na history\nsync\na fit\nshow\n"
+  with_tool(() => {
+    expect run_command("run -", input: input) == CommandResult {
+      exit_code: 1,
+      stdout: "a's history:\n  a's edit 1 painted 1,1\n\n",
+      stderr: "canvas: line 8: can't fit: a picture may show at most a million cells\n",
+    }
+  })
+}
+
+test "a crashed device refuses a fit" with scenarios {
+  input = "canvas 2 2\ndevices phone\nfaults\n"
+    + "phone paint 1,1\nphone crash\nphone history\nphone fit\n"
+  with_tool(() => {
+    expect run_command("run -", input: input) == CommandResult {
+      exit_code: 1,
+      stdout: "phone's history:\n  phone's edit 1 painted 1,1\n\n",
+      stderr: "canvas: line 7: that device has crashed, so restart it first\n",
+    }
+  })
+}
+
+test "a device may be named fit" with scenarios {
+  with_tool(() => {
+    expect run_command("run -", input: "canvas 2 2\ndevices fit\nfit paint 1,1\nfit fit").stdout
+      .starts_with("fit: 1 row, 1 column, 2 edits\n")
+  })
+}

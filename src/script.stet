@@ -158,6 +158,7 @@ fn parse_gesture(words: [Str]) -> Gesture {
     ["rotate", "half"] => :turn(:rotate_half)
     ["crop", block] => :crop(parse_crop(block))
     ["resize", rows, columns] => :resize(parse_extent(rows, columns))
+    ["fit"] => :fit
     else => fail Expected { wanted: gesture_usage(words.first()), found: words.join(" ") }
   }
 }
@@ -171,10 +172,11 @@ table gesture_usage(verb: Str?) -> Str {
   some("rotate")  => "`rotate right|left|half`"
   some("crop")    => "`crop ROW,COLUMN:ROW,COLUMN`"
   some("resize")  => "`resize ROWS COLUMNS`"
+  some("fit")     => "`fit`"
   some("undo")    => "`undo [AUTHOR NUMBER]`"
   some("redo")    => "`redo [AUTHOR NUMBER]`"
   some("history") => "`history`"
-  else            => "paint, erase, fill, clear, flip, rotate, crop, resize, undo, redo, history, offline, online, crash or restart"
+  else            => "paint, erase, fill, clear, flip, rotate, crop, resize, fit, undo, redo, history, offline, online, crash or restart"
 }
 
 fn parse_crop(word: Str) -> Crop {

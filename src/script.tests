@@ -57,6 +57,7 @@ test "a bad step says what was expected" {
     ("phone redo tablet 99999999999999999999", "an edit's number"),
     ("phone paint", "`paint BLOCK...`"),
     ("phone rotate up", "`rotate right|left|half`"),
+    ("phone fit 1,1:2,2", "`fit`, but found `fit 1,1:2,2`"),
     ("phone crop 1,1:", "ROW,COLUMN"),
     ("phone fill 1,99999999999", "the number of a row"),
     ("phone crop 1,99999999998:2,99999999999", "the number of a row"),
