@@ -3,6 +3,7 @@
 import random
 import ./edits { Ink }
 import ./geometry { Frame, Turn }
+import ./gestures { Refusal }
 import ./network { Faults }
 import ./paper { Deed, Grid, Paper, mirrored, rectangle, rotated }
 import ./puzzle { Puzzle }
@@ -269,8 +270,13 @@ test "so it does with undos and redos, which are refused just when the paper's a
   compare_with_paper(each(0..60), 120, revision_percent: 70)
 }
 
+test "so it does with fits among them" {
+  set_time_limit(120s)
+  compare_with_paper(each(0..40), 100, revision_percent: 30, fit_percent: 25)
+}
+
 // Devices only go online in pairs, so that the model knows exactly who has heard what.
-fn compare_with_paper(seed: Int, step_count: Size, revision_percent: Int) {
+fn compare_with_paper(seed: Int, step_count: Size, revision_percent: Int, fit_percent: Int = 0) {
   var rng = random.stream(seed, 1), diaries = List.filled(3, List<Entry>())
   var studio = Studio(names, Frame.of_size(3, 4), seed)
   studio.run(:set_faults(Faults { loss: 40, duplicate: 30, delay: 8, crash: 25 }))
@@ -286,8 +292,11 @@ fn compare_with_paper(seed: Int, step_count: Size, revision_percent: Int) {
       for device in [id, peer] { diaries[device] = both }
     } else {
       revises = revision_percent > 0 and rng.below(100) < revision_percent
+      fits = not revises and fit_percent > 0 and rng.below(100) < fit_percent
       (gesture, effect) = if revises {
         pick_revision(id, diaries[id], edit rng)
+      } else if fits {
+        (Text("fit"), replayed(diaries[id]).fit())
       } else {
         pick_gesture(replayed(diaries[id]), edit rng)
       }
@@ -295,6 +304,8 @@ fn compare_with_paper(seed: Int, step_count: Size, revision_percent: Int) {
       action = script.parse_action("{names[id]} {gesture}".words().list(), names)
       if revises and effect is none {
         expect studio.run(action) fails CannotRevise { .. }
+      } else if fits and effect is none {
+        expect studio.run(action) fails Refusal.nothing_to_fit
       } else {
         studio.run(action)
       }

@@ -41,6 +41,18 @@ pub fn rotated(grid: Grid) -> Grid {
   List.filled_by(grid[0].size, column => grid.reversed().map(row => row[column]))
 }
 
+// Cuts off blank rows, and turns the paper to do the same on each of its four sides.
+pub fn Paper.fit(self) -> Deed? {
+  if @filled.is_empty() { return none }
+  var kept = copy @grid
+  for _ in 0..4 {
+    while not kept[0].any(square => @filled.has(square)) { _ = kept.remove(0) }
+    kept = rotated(kept)
+  }
+
+  :reveal_only(kept.flat_map(row => copy row))
+}
+
 // A fill on a filled square does nothing, and nor does a clear on a blank one.
 pub fn Paper.pour(self, start: Int, is_filled: Bool) -> Deed? {
   if @filled.has(start) == is_filled { none } else { :color(@puddle(start), is_filled) }
