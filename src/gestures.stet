@@ -92,7 +92,18 @@ pub fn translate(gesture: Gesture, seen: Picture) -> Change? {
       }
   }
 
-  claim if fails {
+  // A fit is only refused if no cell is filled, or if no frame is large enough for them all.
+  claim if gesture is :fit {
+    if succeeds {
+      result is some(:reframe(frame)) and seen.is_fitted_by(View { ..seen.view, frame })
+    } else if seen.is_blank() {
+      fails :nothing_to_fit
+    } else {
+      fails :too_far_apart and every frame: Frame { not seen.fits_in(frame) }
+    }
+  }
+
+  claim if fails and gesture is not :fit {
     if gesture is :crop(_) | :resize(_) { fails :off_the_sheet } else { fails :not_visible }
   }
 

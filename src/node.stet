@@ -52,8 +52,19 @@ pub fn Node.perform(edit self, gesture: Gesture) {
     }
   }
 
+  // A fit suits the paint that the device has, and changes nothing but the frame.
+  claim if gesture is :fit and succeeds and (old @replica).has_saved_all() {
+    @replica.picture.is_fit_of(old @replica.picture)
+  }
+
   change = gestures.translate(gesture, @replica.picture) else return
+  spec before = @replica
   @replica.record(@id, change)
+  prove if gesture is :fit and before.has_saved_all() {
+    @replica.picture.is_reframing_of(before.picture)
+  } by {
+    replica.a_crop_changes_only_the_frame(before, @replica, @replica.log[before.log.size])
+  }
 }
 
 pub fn Node.revise(edit self, revision: Revision, named: EditName?) {

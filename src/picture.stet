@@ -125,6 +125,40 @@ pub proof fn reflects_what_it_holds(picture: Picture, known: Edit) {
   }
 }
 
+pub spec fn Picture.is_blank(self) -> Bool {
+  every cell: Cell { @ink_at(cell) == :blank }
+}
+
+pub spec fn Picture.fits_in(self, frame: Frame) -> Bool {
+  every cell: Cell {
+    if @ink_at(cell) == :filled { frame.has(cell) }
+  }
+}
+
+// The screen shows every filled cell, and its first and last rows and columns each have one.
+pub spec fn Picture.is_fitted_by(self, view: View) -> Bool {
+  (every cell: Cell {
+    if @ink_at(cell) == :filled { view.shows(view.spot_of(cell)) }
+  })
+    and (any cell: Cell { @ink_at(cell) == :filled and view.spot_of(cell).row == 1 })
+    and (any cell: Cell {
+      @ink_at(cell) == :filled and view.spot_of(cell).row == view.rows()
+    })
+    and (any cell: Cell { @ink_at(cell) == :filled and view.spot_of(cell).column == 1 })
+    and any cell: Cell {
+      @ink_at(cell) == :filled and view.spot_of(cell).column == view.columns()
+    }
+}
+
+// The same edits hold the paint, hidden or not, and the orientation.
+pub spec fn Picture.is_reframing_of(self, was: Picture) -> Bool {
+  @agrees_on(:orientation, was) and every cell: Cell { @marks.get(cell) == was.marks.get(cell) }
+}
+
+pub spec fn Picture.is_fit_of(self, was: Picture) -> Bool {
+  @is_fitted_by(@view) and @is_reframing_of(was)
+}
+
 // An artist would see the same grid in both.
 pub spec fn Picture.looks_like(self, other: Picture) -> Bool {
   @view == other.view and every cell: Cell {

@@ -322,3 +322,20 @@ pub proof fn an_undo_spares_other_edits(was: Replica, now: Replica, undo: Edit, 
   the_highest_revision_decides(now)
   prove if was.is_undone(target) { now.is_undone(target) }
 }
+
+// Wherever a crop, a resize or a fit came from, it changes no paint and doesn't turn the picture.
+pub proof fn a_crop_changes_only_the_frame(was: Replica, now: Replica, crop: Edit) {
+  require now.canvas == was.canvas and now.disk() == was.disk() + [crop]
+  require crop.change is :reframe(_)
+  claim now.picture.is_reframing_of(was.picture)
+
+  other_verdicts_stay(was, now, crop)
+  prove every part: Part { part is :frame or now.picture.agrees_on(part, was.picture) } by {
+    prove was.picture.is_merged_at(part, was.canvas, was.disk(), was.ledger.verdicts)
+    prove now.picture.is_merged_at(part, now.canvas, now.disk(), now.ledger.verdicts)
+  }
+
+  prove every cell: Cell { now.picture.marks.get(cell) == was.picture.marks.get(cell) } by {
+    prove now.picture.agrees_on(:cell(cell), was.picture)
+  }
+}

@@ -91,6 +91,12 @@ pub fn Studio.run(edit self, action: Action) {
     }
   }
 
+  // After a fit, the screen has all of the device's filled cells and no blank margin. The paint and
+  // the orientation are as they were.
+  claim if action is :on(id, :perform(:fit)) and succeeds and have_saved_all(old @devices) {
+    @devices[id].node.replica.picture.is_fit_of((old @devices)[id].node.replica.picture)
+  }
+
   match action {
     :on(id, event) => @handle(id, event)
     :set_faults(faults) => @network.faults = faults
