@@ -46,6 +46,7 @@ crop. A BLOCK is a spot, or a rectangle such as `2,1:2,5`.
 | `NAME rotate right`, or `left` or `half` | Rotates the picture. Right is clockwise. |
 | `NAME crop BLOCK` | Shows just that block. It may reach past the edges, to bring hidden paint back. |
 | `NAME resize ROWS COLUMNS` | Crops or grows from the top left corner, without scaling. |
+| `NAME fit` | Crops to the smallest rectangle that holds every filled cell that NAME has, visible or hidden. |
 | `NAME undo AUTHOR NUMBER`, or `redo` | Undoes that drawing edit of device AUTHOR, or makes it stand again. NAME may be any device that has it. |
 | `NAME undo` | Undoes NAME's own highest-numbered drawing edit that stands. |
 | `NAME redo` | Of what NAME has undone since its own last drawing edit, and is still undone, redoes what it undid last. |
@@ -60,13 +61,18 @@ crop. A BLOCK is a spot, or a rectangle such as `2,1:2,5`.
 A picture shows at most 1,000,000 cells, rows times columns, in any shape. A `canvas`, `resize` or
 `crop` that asks for more is a mistake, and nothing is played. Hidden paint doesn't count.
 
+A `fit` is refused if its device has no filled cell, or if the rectangle would have over a million
+cells. That depends on the paint, so it's only found when play reaches the line, and play stops
+there.
+
 A `fill` on a spot that its device shows as filled makes no edit, and nor does a `clear` on a blank
 one. Play goes on as if the line weren't there.
 
-A *drawing edit* is a stroke, fill, clear, turn, crop or resize, and it *stands* unless it's undone.
-An undo or a redo is an edit too, so it takes a number, works offline and is synced. It's refused on
-a crashed device, if there's nothing to pick, or if the named edit isn't on that device, isn't a
-drawing edit or is in that state already. A NUMBER is from 1 to a billion, and a history shows it:
+A *drawing edit* is a stroke, fill, clear, turn, crop, resize or fit, and it *stands* unless it's
+undone. An undo or a redo is an edit too, so it takes a number, works offline and is synced. It's
+refused on a crashed device, if there's nothing to pick, or if the named edit isn't on that device,
+isn't a drawing edit or is in that state already. A NUMBER is from 1 to a billion, and a history
+shows it:
 
     phone's history:
       phone's edit 1 painted 1,1:1,3 2,1
@@ -79,7 +85,8 @@ in a tick, all from 0 to 99. `delay` is the most ticks that a packet is held up.
 takes much memory, since every packet is kept until it arrives.
 
 A million cells on three devices take about a second and 240 MB as a square, or 2 seconds and 400 MB
-as a single line. A doodle of a million steps takes about 3 seconds and 320 MB.
+as a single line. A doodle of a million steps takes about 3 seconds and 320 MB. A fit looks
+at each painted or erased cell once, which takes about 6 ms for a million.
 
 100,000 one-cell strokes and as many undos take about half a second. A device's first undo indexes
 every cell of its standing strokes, which takes memory from then on. Undoing a clear of a million
@@ -100,6 +107,9 @@ were apart, that may not be the order in which they were made.
   random choices to come exactly as they were.
 - A crop frames exactly the cells under its block. A resize gives the screen that size, and moves no
   cell on it. One of up to a million cells is refused just if it would leave the sheet.
+- Once a fit is made, its device's screen shows every filled cell that the device has, and its first
+  and last rows and columns each have one. On a running device, a fit is refused just if no cell is
+  filled, or if no frame within the size limit could hold them all.
 - No device shows more than a million cells, whatever it has received.
 - An edit takes effect at once on the device that made it, whatever that has received.
 - Each cell, the orientation and the frame is as the latest standing edit that sets it says, or else
@@ -111,8 +121,9 @@ were apart, that may not be the order in which they were made.
   just if there's no such edit or it's in that state already. A refusal changes nothing.
 - A history has each of a log's drawing edits once, oldest first. A stroke's blocks cover exactly
   its cells, and a frame's block goes from its top left to its bottom right.
-- Crops, resizes and turns change no paint. The list of hidden strokes has every stroke that holds a
-  cell outside the crop, oldest first, with blocks that cover exactly those cells.
+- Crops, resizes, fits and turns change no paint, and a fit doesn't turn the picture. The
+  list of hidden strokes has every stroke that holds a cell outside the crop, oldest first, with
+  blocks that cover exactly those cells.
 - The grid is exactly what's inside the crop, and each clue has the lengths of its line's runs.
 - Devices that began with the same canvas and have saved the same edits, in any order, have the same
   paint, orientation and crop. By the end of each step, a device has saved every edit that it has.
@@ -136,9 +147,9 @@ that return, so they don't rule out a panic, an endless loop or running out of m
 - Which of two competing edits wins, when neither device had seen the other's.
 - That the simulator gives each step and packet to the right device, gives each device every tick,
   has the faults that were set, and crashes a device between receiving edits and saving them.
-- That a crashed device refuses an undo or a redo, and the words of each refusal.
-- That a step doesn't get much slower with the edits and paint that came before it. A report and a
-  history do, and an undo first indexes the edits that have come since the last one.
+- That a crashed device refuses an undo, a redo or a fit, and the words of each refusal.
+- That a step doesn't get much slower with the edits and paint that came before it. A report, a
+  history and a fit do, and an undo first indexes the edits that have come since the last one.
 - That a line is refused for its size just if it asks for over a million cells.
 - Reading scripts and options, making the blank canvas, and looking up a cell's ink.
 - The printed text: the grid, the clues, the last line, and each hidden stroke's author, number and
