@@ -96,49 +96,66 @@ twenty strokes of that size.
 ## What's proved
 
 Here "later" and "oldest" go by the ranking in NOTES.md. For edits that were made on devices that
-were apart, that may not be the order in which they were made.
+were apart, that may not be the order in which they were made. An edit *holds* a cell, the
+orientation or the frame if it's the latest standing edit that sets it.
+
+The rules on drawing and undoing are proved of a device that has been handed the step. That the
+simulator hands it over, whether the device is online or offline, is only tested. So are reading the
+script and turning a report into text. The proofs don't rule out a panic, an endless loop or running
+out of memory.
+
+Drawing:
 
 - A stroke takes exactly the cells that were under it on its author's screen. While it stands, it
-  marks those and no others on any device, unless a later stroke holds them. Flips and rotations
-  move each cell on the screen as they would on paper.
-- A fill takes exactly the joined region of one ink that was visible to its author, or makes no edit
-  if that region has its ink already.
-- A fill or a clear that changes nothing on its own screen leaves every device, the network and the
-  random choices to come exactly as they were.
+  marks those and no others on any device, unless a later stroke holds them.
+- Flips and rotations move each cell on the screen as they would on paper.
+- A fill or a clear takes exactly the joined region of blank or filled cells that its author could
+  see. One that changes nothing on that screen leaves every device, the network and the random
+  choices to come exactly as they were.
 - A crop frames exactly the cells under its block. A resize gives the screen that size, and moves no
-  cell on it. One of up to a million cells is refused just if it would leave the sheet.
+  cell on it. Within the size limit, either is refused just if it would leave the sheet.
 - Once a fit is made, its device's screen shows every filled cell that the device has, and its first
-  and last rows and columns each have one. On a running device, a fit is refused just if no cell is
-  filled, or if no frame within the size limit could hold them all.
-- No device shows more than a million cells, whatever it has received.
-- An edit takes effect at once on the device that made it, whatever that has received.
-- Each cell, the orientation and the frame is as the latest standing edit that sets it says, or else
-  as the canvas began, in whatever order the edits, undos and redos arrived. Of the undos and redos
-  of one edit, the latest decides.
-- An undo changes nothing that its own edit didn't hold. Its redo at once, plain or named, is never
+  and last rows and columns each have one. A fit is refused just if no cell is filled, or if no
+  frame within the size limit could hold them all.
+- Crops, resizes, fits and turns change no paint, and a fit doesn't turn the picture.
+- An edit takes effect at once on the device that made it, whatever that device has received.
+
+Undoing:
+
+- An undo or a redo picks the edit that the table under "Scripts" says. It's refused just if there's
+  no such edit, or if that edit is undone already, for an undo, or stands already, for a redo. A
+  refusal changes nothing.
+- An undo changes only what the undone edit held. Redoing that edit straight afterwards is never
   refused, and puts back all paint, hidden or not, the orientation and the frame.
-- On a running device, an undo or a redo picks the edit that the table above says, and is refused
-  just if there's no such edit or it's in that state already. A refusal changes nothing.
-- A history has each of a log's drawing edits once, oldest first. A stroke's blocks cover exactly
-  its cells, and a frame's block goes from its top left to its bottom right.
-- Crops, resizes, fits and turns change no paint, and a fit doesn't turn the picture. The
-  list of hidden strokes has every stroke that holds a cell outside the crop, oldest first, with
-  blocks that cover exactly those cells.
+- Of the undos and redos of one edit, the latest decides.
+
+What's shown:
+
+- Each cell, the orientation and the frame is as the latest standing edit that sets it says, or else
+  as the canvas began, in whatever order the edits, undos and redos arrived.
 - The grid is exactly what's inside the crop, and each clue has the lengths of its line's runs.
-- Devices that began with the same canvas and have saved the same edits, in any order, have the same
-  paint, orientation and crop. By the end of each step, a device has saved every edit that it has.
-- A device saves each edit as it makes it. Nothing is removed from its simulated disk, and a reboot
-  restores exactly what's there. Whatever the faults, every edit that a device or a packet holds is
-  also on its author's disk, unchanged. There's one reboot for each crash that's counted.
-- A device's requests go to each of its peers in turn. Once it takes an answer, it has every edit
-  that the peer had when it answered, unchanged, even if the answer came late or after a crash.
-- When a `sync` ends, each running, online device has saved every edit that any of them has, and
-  their pictures agree. A `sync` or a `wait` leaves every device as connected as it was.
+- No device shows more than a million cells, whatever it has received.
+- The list of hidden strokes has every stroke that holds a cell outside the crop, oldest first, with
+  blocks that cover exactly those cells.
+- A history has each drawing edit once, oldest first. A stroke's blocks cover exactly its cells, and
+  a frame's block goes from its top left to its bottom right.
 - The replicas are found to agree just if all devices have the same paint, hidden or not, the same
   orientation and the same frame, with each held by the same edit.
 
-The proofs begin at a parsed step, and stop before the report is turned into text. They cover calls
-that return, so they don't rule out a panic, an endless loop or running out of memory.
+Saving and syncing:
+
+- A device saves each edit as it makes it. By the end of each step, it has also saved every edit
+  that it has received.
+- Nothing is removed from a device's simulated disk. Each crash that's counted is one reboot, which
+  restores exactly what's on that disk.
+- Whatever the faults, every edit on a device or in a packet is also on its author's disk,
+  unchanged.
+- A device asks each of the others for edits in turn. Once it takes an answer, it has every edit
+  that the other had when it answered, unchanged, even if the answer came late or after a crash.
+- Devices that began with the same canvas and have saved the same edits, in any order, have the same
+  paint, orientation and crop.
+- When a `sync` ends, each running, online device has saved every edit that any of them has, and
+  their pictures agree. A `sync` or a `wait` doesn't change which devices are running or online.
 
 ## What's only tested
 
@@ -147,7 +164,8 @@ that return, so they don't rule out a panic, an endless loop or running out of m
 - Which of two competing edits wins, when neither device had seen the other's.
 - That the simulator gives each step and packet to the right device, gives each device every tick,
   has the faults that were set, and crashes a device between receiving edits and saving them.
-- That a crashed device refuses an undo, a redo or a fit, and the words of each refusal.
+- That a running device can draw, undo and redo, online or offline, and that a crashed one can't.
+- The words of each refusal.
 - That a step doesn't get much slower with the edits and paint that came before it. A report, a
   history and a fit do, and an undo first indexes the edits that have come since the last one.
 - That a line is refused for its size just if it asks for over a million cells.
