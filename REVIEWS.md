@@ -45,3 +45,52 @@ undo or a redo only for the reasons given. The claims say so of a device's own r
 simulator that hands it the step. In a scratch copy whose simulator dropped an offline device's
 strokes, and refused its fits, undos and redos, all 198 claims were still proved. The tests failed.
 README.md now calls that part only tested.
+
+## 2027-01-08, at ffd1453
+
+No bug found. This review looked where the one above didn't: at devices that are partway through
+syncing, at the network's counts, and at where a script comes from.
+
+### What was tried
+- 3,000 random scripts with no faults, against a new model that also moves the packets. They had two
+  to seven devices, grids of up to 18 by 18, and waits of a tick or two, so that devices drew, undid
+  and crashed with only some of each other's edits. All output matched, the counts included.
+- 3,000 scripts whose faults changed during play, with packets still on their way. At each `show`,
+  every device's grid, clues and hidden strokes were what its own history gives. No history ever
+  lost or reordered an edit, and after the last `sync` every device had them all.
+- The counts of lost and duplicated packets and of crashes, over 100,000 ticks at 1%, 50% and 99%.
+  Each was close to its rate.
+- A script through a link, a loop of links, a slow named pipe and a file name that isn't UTF-8. Also
+  one cut short at each byte, given twice or in UTF-16, a report piped back in, closed input and
+  output, and the edges of `--seed` and `--steps`.
+- Shapes of a million cells: checkerboards, shown and hidden, a winding fill, and a million hidden
+  one-cell strokes. Also 1,000 devices that each draw, and a sync at the longest delay. Each took
+  under 6 seconds. README.md's figures for a square, a line and a long doodle held.
+
+### For the owner to decide
+None of these is a bug: the first three follow the written rules, and the rest need input that an
+artist is unlikely to have. The scripts begin with `canvas 1 3` and `devices phone tablet` unless
+they say otherwise, and `;` stands for a new line.
+
+1. **An undo after a fill that did nothing takes back the stroke before it.** `phone paint 1,1;
+   phone fill 1,1; phone undo` ends blank. The fill made no edit and printed nothing (rule 7), so an
+   artist who means to undo that tap loses her stroke, until she redoes it. A plain undo also skips
+   back, without a word, if another device has already undone her last edit.
+2. **Undoing an erasure may bring nothing back.** `phone paint 1,1; sync; tablet erase 1,1; phone
+   erase 1,1; sync; phone undo` leaves the cell blank, since the tablet's erasure stands (rule 9).
+   Only a history shows why.
+3. **A saved doodle plays differently without its seed, with no warning.** `doodle --seed 2 --script`
+   piped into `run -` exits with 0, but its devices' reports aren't those of `doodle --seed 2`. Of
+   200 seeds, 59 differed in that way and 25 stopped at a refused line. Only a comment at the top of
+   the script gives the seed. Should a script be able to set its own?
+4. **A comment hides a step that follows a lone carriage return.** `phone paint 1,1 # left`, a CR
+   with no LF, and then `phone paint 1,3` paints one cell and exits with 0. It takes a file of mixed
+   line endings, since one with only CRs is refused.
+5. **Each redo of a covered stroke takes more memory, and slows a later undo.** On a canvas of 20 by
+   20 with devices `a b c`, play `a fill 1,1; a clear 1,1`, then `a undo a 1; a redo a 1` 100,000
+   times, and `sync`. That took 1.3 GB, where the same for edit 2 took 150 MB. With `a undo; a undo`
+   before the `sync`, it took 17 seconds and not 6. On a million cells, twenty such pairs and an
+   undo took 1.2 GB, against 555 MB for edit 2. README.md names neither cost.
+6. **Two more costs have no limit.** A `paint` that names the same million cells 200 times took
+   3.1 GB. With 50 devices, of which 48 were offline, and `faults loss 99 crash 99`, a `sync` of one
+   stroke took 70 million ticks and 105 seconds.
