@@ -243,6 +243,14 @@ test "a doodle's script plays the same run again" with scenarios {
   })
 }
 
+test "a saved doodle plays back without its seed being given again" with scenarios {
+  seed = each(38, 2)
+  with_tool(() => {
+    saved = run_command("doodle --seed {seed} --script").stdout
+    expect run_command("run -", input: saved) == run_command("doodle --seed {seed}")
+  })
+}
+
 test "the seed decides the faults of a script too" with scenarios {
   input = "canvas 1 1\ndevices a b\nwait 500"
   with_tool(() => {
