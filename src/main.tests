@@ -251,6 +251,16 @@ test "a saved doodle plays back without its seed being given again" with scenari
   })
 }
 
+test "any saved doodle prints what that doodle prints" (seed: Int?, steps: u8) with scenarios {
+  option: Text = if seed is some(number) { " --seed={number}" } else { "" }
+  command = "doodle --steps {steps}{option}"
+  with_tool(() => {
+    played = run_command(command)
+    expect played.exit_code == 0
+    expect run_command("run -", input: run_command("{command} --script").stdout) == played
+  })
+}
+
 test "the seed decides the faults of a script too" with scenarios {
   input = "canvas 1 1\ndevices a b\nwait 500"
   with_tool(() => {
