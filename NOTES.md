@@ -21,6 +21,7 @@
 11. Once a fit is made, my screen shows every filled cell that my device has, and its first and last
     rows and columns each have one.
 12. A fit changes no paint, and doesn't turn the picture.
+13. A saved doodle, played with no options, prints exactly what that doodle prints.
 
 ## Other rules
 - Competing edits are ranked, and the time of day has no part in that. An edit beats all that its

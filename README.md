@@ -14,7 +14,10 @@ cells of that sheet, and turns and crops only change the view. NOTES.md says who
     tmp/main doodle --seed 7 --steps 100  # makes up a session for three devices
     tmp/main doodle --seed 7 --script     # prints a made-up script instead of playing it
 
-The same `--seed` repeats a run exactly. The first example prints this, and the same for the tablet:
+The same seed repeats a run exactly. It's `--seed` if that's given, or else the script's own, or else
+1. A doodle's script begins with its seed, so it plays back with no options.
+
+The first example prints this, and the same for the tablet:
 
     phone: 6 rows, 7 columns, 8 edits
           1 2 3 3
@@ -37,6 +40,9 @@ Nothing is played until every line has been understood, and play stops at a step
 A script begins with `canvas ROWS COLUMNS` and then `devices NAME...`, and `#` starts a comment. A
 SPOT is `ROW,COLUMN` on that device's screen, with `1,1` at the top left, so row 0 is just above the
 crop. A BLOCK is a spot, or a rectangle such as `2,1:2,5`.
+
+One `seed N` line may come before `canvas`, where N is any number that `--seed` takes. A bad, second
+or later one is a mistake, even if `--seed` overrides it. A device may be named `seed`.
 
 | Line | What it does |
 |-|-|

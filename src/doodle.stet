@@ -12,10 +12,10 @@ const turns: List<Text> = [
 ]
 
 // A gesture has to fit what its device shows at the time, which depends on the network. So each
-// step is played as it's chosen, and the script is only sure to play with the same seed.
+// step is played as it's chosen, and the script gives the seed that it was played with.
 pub fn make_script(seed: Int, step_count: Size) -> Text {
   var studio = Studio(names, Frame.of_size(side, side), seed), rng = random.stream(seed, 1)
-  var text = "# Play this with --seed={seed}\ncanvas {side} {side}\ndevices {names.join(" ")}\n"
+  var text = "seed {seed}\ncanvas {side} {side}\ndevices {names.join(" ")}\n"
   for _ in 0..step_count {
     line = pick_step(studio.devices[rng.below(names.size)], edit rng)
     studio.run(script.parse_action(line.words().list(), names)) catch _ {

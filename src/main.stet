@@ -8,7 +8,7 @@ import ./script { ScriptError }
 
 // Simulates devices that draw one nonogram together, over an unreliable network.
 data Options {
-  seed: Int = 1,  // decides every random choice, so the same seed repeats a run
+  seed: Int?,  // decides every random choice (by default the script's own seed, or else 1)
   command: Command,
 }
 
@@ -28,9 +28,9 @@ fn run(options: Options) {
   match options.command {
     :run(file) => playback.play(read_script(file), options.seed, text => io.write_stdout(text))
     :doodle(wanted) => {
-      made_up = doodle.make_script(options.seed, wanted.steps)
+      made_up = doodle.make_script(options.seed else script.default_seed, wanted.steps)
       if wanted.script { return io.write_stdout(made_up) }
-      playback.play(made_up, options.seed, text => io.write_stdout(text))
+      playback.play(made_up, none, text => io.write_stdout(text))
     }
   }
 }

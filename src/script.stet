@@ -7,7 +7,7 @@ import ./network { Faults, Percent, Ticks }
 import ./revisions { EditName, EditNumber }
 import ./studio { Action, Event }
 
-pub data Script { canvas: Frame, names: List<Text>, steps: List<Step> }
+pub data Script { seed: Int, canvas: Frame, names: List<Text>, steps: List<Step> }
 pub data Step { line_number: Int, command: Command }
 pub type Command = act(Action) | show | history(DeviceId)
 
@@ -18,18 +18,22 @@ pub data Expected { wanted: Text, found: Text }
 
 pub data TooLarge {}
 
+pub const default_seed = 1
+
 const keywords: List<Text> = ["canvas", "devices", "faults", "wait", "sync", "show"]
 const canvas_usage = "`canvas ROWS COLUMNS`"
 const devices_usage = "`devices NAME...`"
 
 pub fn parse(text: Str) -> Script {
-  var canvas: Frame? = none, names = List<Text>(), steps = List<Step>()
+  var seed: Int? = none, canvas: Frame? = none, names = List<Text>(), steps = List<Step>()
   lines = text.lines()
   for at, line in lines {
     words = line.cut('#').0.words().list()
     if words.is_empty() { continue }
     {
-      if canvas is none {
+      if canvas is none and seed is none and words[0] == "seed" {
+        seed = parse_seed(words)
+      } else if canvas is none {
         canvas = parse_canvas(words)
       } else if names.is_empty() {
         names = parse_names(words)
@@ -47,7 +51,7 @@ pub fn parse(text: Str) -> Script {
   }
 
   if canvas is some(frame) and not names.is_empty() {
-    return Script { canvas: frame, names, steps }
+    return Script { seed: seed else default_seed, canvas: frame, names, steps }
   }
 
   missing = if canvas is none { canvas_usage } else { devices_usage }
@@ -55,6 +59,11 @@ pub fn parse(text: Str) -> Script {
     line_number: lines.size + 1,
     message: "expected {missing}, but the script ended",
   }
+}
+
+fn parse_seed(words: [Str]) -> Int {
+  ["seed", digits] = words else fail Expected { wanted: "`seed N`", found: words.join(" ") }
+  digits.to_int() else fail Expected { wanted: "an integer that --seed takes", found: digits }
 }
 
 fn parse_canvas(words: [Str]) -> Frame {

@@ -9,6 +9,7 @@ fn complaint(text: Str) -> Text {
 
 test "comments and blank lines are skipped, and still counted" {
   expect parse("# Ikan\r\n\r\ncanvas 2 3\r\ndevices ponsel # one\r\n  show\r\n") == Script {
+    seed: 1,
     canvas: Frame.of_size(2, 3),
     names: ["ponsel"],
     steps: [Step { line_number: 5, command: :show }],
@@ -41,6 +42,25 @@ test "a script begins with its canvas and its devices" {
   expect complaint("canvas 1 1\ndevices sync")
     == "2: expected a name that isn't taken, but found `sync`"
   expect complaint("canvas 1 1\ndevices \u{1b}c").starts_with("2: expected a printable name")
+}
+
+test "a script may give any seed before its canvas" (seed: Int) {
+  expect parse("# Benih\n\n  seed {seed} # mine\n\n{header}").seed == seed
+}
+
+test "a seed that's bad, repeated or late is a mistake on its line" {
+  (text, wanted) = each(
+    ("seed\n{header}", "1: expected `seed N`, but found `seed`"),
+    ("seed # 4\n{header}", "1: expected `seed N`, but found `seed`"),
+    ("\nseed 4 5\n{header}", "2: expected `seed N`, but found `seed 4 5`"),
+    ("seed four\n{header}", "1: expected an integer that --seed takes, but found `four`"),
+    ("seed 1\nseed 1\n{header}", "2: expected `canvas ROWS COLUMNS`, but found `seed 1`"),
+    ("seed 4", "2: expected `canvas ROWS COLUMNS`, but the script ended"),
+    ("canvas 1 1\nseed 4\ndevices a", "2: expected `devices NAME...`, but found `seed 4`"),
+    ("{header}seed 4", "3: expected a device's name"),
+    ("canvas 1 1\ndevices seed\nseed 4", "3: expected paint, erase"),
+  )
+  expect complaint(text).starts_with(wanted)
 }
 
 test "a bad step says what was expected" {
