@@ -406,6 +406,28 @@ test "a script that can't be read" with scenarios {
   })
 }
 
+test "a comment ends at a lone carriage return" with scenarios {
+  input = "canvas 1 3\ndevices phone tablet\r\nfaults\n"
+    + "phone paint 1,1 # left\rphone paint 1,3\nsync\r"
+  shown = "1 row, 3 columns, 2 edits\n      1 0 1\n1 1 | # . #\n"
+  with_tool(() => expect_report(input, [
+    "phone: {shown}",
+    "tablet: {shown}",
+    "Tick 3: the replicas agree. Packets: 8 sent, 0 lost, 0 duplicated. Crashes: 0.",
+  ]))
+}
+
+test "a refusal's line number counts every kind of line ending" with scenarios {
+  input = "# Jauh\rcanvas 1 3\r\ndevices phone\r\rphone paint 1,1\n"
+    + "phone crop 1000,1001\rphone paint 1,1\r\nphone fit\rshow\r"
+  with_tool(() => {
+    expect run_command("run -", input: input) == CommandResult {
+      exit_code: 1,
+      stderr: "canvas: line 8: can't fit: a picture may show at most a million cells\n",
+    }
+  })
+}
+
 test "a damaged script is played or refused, and never panics" (position: u16, new_byte: u8?) {
   var input = copy perahu
   index = Int(position) % input.size
