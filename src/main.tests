@@ -428,6 +428,69 @@ test "a refusal's line number counts every kind of line ending" with scenarios {
   })
 }
 
+table Ending | bytes: Str {
+  lf         | "\n"
+  cr_lf      | "\r\n"
+  cr         | "\r"
+}
+
+type Line = blank | comment | stroke | show | refused | mistaken | not_utf8
+
+fn Line.bytes(self) -> List<u8> {
+  match self {
+    :blank => []
+    :comment => concat(["# a paint 1,2"])
+    :stroke => concat(["a paint 1,1 # left"])
+    :show => concat(["show"])
+    :refused => concat(["a paint 9,9"])
+    :mistaken => concat(["a paint"])
+    :not_utf8 => ['#', 255]
+  }
+}
+
+fn run_bytes(input: [u8]) -> CommandResult {
+  scenarios.write_file("script", input)
+  run_command("run script")
+}
+
+test "a script plays the same, with the same line numbers, whichever endings it has" (
+  before: List<(Line, Ending)>,
+  steps: List<(Line, Ending)>,
+  header_ending: Ending,
+) with scenarios {
+  header = each(["canvas 1 2", "devices a"], ["", "canvas 1 2"])
+  lines = before.filter(line => line.0 is :blank | :comment).map(line => (line.0.bytes(), line.1))
+    + header.map(line => (concat([line]), header_ending))
+    + steps.map(line => (line.0.bytes(), line.1))
+  var plain = List<u8>(), mixed = List<u8>()
+  for (line, ending) in lines {
+    plain.extend(line + ['\n'])
+    mixed.extend(line)
+
+    // An LF straight after a CR would be part of the same ending.
+    mixed.extend(if ending is :lf and mixed.ends_with("\r") { "\r\n" } else { ending.bytes })
+  }
+
+  with_tool(() => { expect run_bytes(mixed) == run_bytes(plain) })
+}
+
+test "a script that ends too soon has the same last line, whichever ending that has"
+    with scenarios {
+  (ending, count) = (each(Ending.all), each(1..4))
+  with_tool(() => {
+    expect run_command("run -", input: "canvas 1 1" + ending.bytes.repeat(count)).stderr
+      == "canvas: line {count + 1}: expected `devices NAME...`, but the script ended\n"
+  })
+}
+
+test "nothing else ends a line" with scenarios {
+  other = each("\u{b}", "\u{c}", "\u{1e}", "\u{85}", "\u{2028}", "\u{2029}")
+  with_tool(() => {
+    expect run_command("run -", input: "canvas 1 1 #{other}devices a").stderr
+      == "canvas: line 2: expected `devices NAME...`, but the script ended\n"
+  })
+}
+
 test "a damaged script is played or refused, and never panics" (position: u16, new_byte: u8?) {
   var input = copy perahu
   index = Int(position) % input.size
