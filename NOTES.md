@@ -22,6 +22,8 @@
     rows and columns each have one.
 12. A fit changes no paint, and doesn't turn the picture.
 13. A saved doodle, played with no options, prints exactly what that doodle prints.
+14. A script plays the same, and its messages give the same line numbers, whichever of the three
+    endings its lines have.
 
 ## Other rules
 - Competing edits are ranked, and the time of day has no part in that. An edit beats all that its

@@ -41,6 +41,9 @@ A script begins with `canvas ROWS COLUMNS` and then `devices NAME...`, and `#` s
 SPOT is `ROW,COLUMN` on that device's screen, with `1,1` at the top left, so row 0 is just above the
 crop. A BLOCK is a spot, or a rectangle such as `2,1:2,5`.
 
+A line ends at LF, at CR LF or at a lone CR, and at nothing else. A script may mix them, and every
+message counts lines in that way.
+
 One `seed N` line may come before `canvas`, where N is any number that `--seed` takes. A bad, second
 or later one is a mistake, even if `--seed` overrides it. A device may be named `seed`.
 

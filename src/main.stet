@@ -35,13 +35,17 @@ fn run(options: Options) {
   }
 }
 
+// A line ends at LF, at CR LF or at a lone CR. This ends each with LF, and drops a byte-order mark.
 fn read_script(file: cli.FileOrDash) -> Text {
-  var text = "", line_number = 0
-  io.reader_or_stdin(file.path()).each_line(bytes => {
-    line_number += 1
-    line = bytes.utf8() else fail ScriptError { line_number, message: "this isn't UTF-8 text" }
-    text.add("{line}\n")
-  })
+  var input = io.reader_or_stdin(file.path()), text = "", line_number = 0
+  while input.read_until('\n') is some(piece) {
+    // A CR at the end of a piece ends its last line, whether or not an LF follows.
+    for bytes in (piece.strip_suffix("\r") else piece).split('\r') {
+      line_number += 1
+      line = bytes.utf8() else fail ScriptError { line_number, message: "this isn't UTF-8 text" }
+      text.add("{if line_number == 1 { line.trim_prefix("\u{feff}") } else { line }}\n")
+    }
+  }
 
   text
 }

@@ -483,6 +483,16 @@ test "a script that ends too soon has the same last line, whichever ending that 
   })
 }
 
+test "bad text is reported on its own line, after a byte-order mark too" with scenarios {
+  (start, ending) = (each("", "\u{feff}"), each(Ending.all).bytes)
+  header = "{start}canvas 1 1{ending}{ending}devices a{ending}"
+  with_tool(() => {
+    expect run_bytes(header).exit_code == 0
+    expect run_bytes(concat([header]) + [255])
+      == CommandResult { exit_code: 1, stderr: "canvas: line 4: this isn't UTF-8 text\n" }
+  })
+}
+
 test "nothing else ends a line" with scenarios {
   other = each("\u{b}", "\u{c}", "\u{1e}", "\u{85}", "\u{2028}", "\u{2029}")
   with_tool(() => {
