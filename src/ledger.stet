@@ -12,7 +12,7 @@ pub type Ledger {
   pub readonly verdicts: Verdicts = Verdicts(),
   pub readonly picks: Picks,
   positions: Map<DeviceId, List<Size>> = Map(),  // Where each author's edits are in the log.
-  layers: Layers = Layers(),
+  pub readonly layers: Layers = Layers(),
 }
 
 pub fn Ledger.new(owner: DeviceId) -> Ledger { Ledger { picks: Picks(owner) } }
