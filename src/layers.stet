@@ -45,6 +45,8 @@ pub fn Layers.catch_up(edit self, log: [Edit], verdicts: Verdicts) {
 }
 
 pub fn Layers.add(edit self, known: Edit) {
+  // No edit is put on a pile that has it already.
+  proved require every part: Part { not @holds(part, known) }
   claim @piled_count == old @piled_count
   claim every part: Part, other: Edit {
     @holds(part, other)

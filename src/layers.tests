@@ -1,4 +1,5 @@
-import ./edits { Change }
+import random
+import ./edits { Change, Revision, Stamp }
 import ./geometry { Frame }
 import ./replica { Replica }
 
@@ -22,4 +23,26 @@ test "redoing a covered stroke again and again takes no more room" {
   }
 
   expect phone.ledger.layers.size() <= 6
+}
+
+// Each edit has an author of its own, so they may come in any order. An undo or a redo may name an
+// edit that's yet to come, repeat another, or lose to one.
+test "the room that edits take is limited by what they set, however they're revised" (seed: Int) {
+  var rng = random.new(seed), phone = Replica(0, canvas)
+  stamps = List.filled_by(60, author => Stamp { time: rng.between(1, 60), author, number: 1 })
+  drawn = stamps.filter(_ => rng.chance(0.15))
+  for stamp in stamps {
+    change: Change = if drawn.has(stamp) {
+      if rng.chance(0.2) { :reframe(canvas) } else { stroke(rng.below(2), rng.between(2, 3)) }
+    } else {
+      :revise(Revision.all[rng.below(2)], rng.choice(drawn) else stamp)
+    }
+
+    phone.accept(Edit { stamp, change })
+    phone.save()
+    expect phone.ledger.layers.size() <= phone.log.sum(known => known.change.parts().size)
+    for _, pile in phone.ledger.layers.piles {
+      expect Set.of(pile.unordered().map(layer => layer.stamp)).size == pile.size
+    }
+  }
 }
