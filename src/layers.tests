@@ -6,7 +6,9 @@ import ./replica { Replica }
 const canvas = Frame.of_size(1, 3)
 
 // How many entries it keeps for cells and other parts, which is what its memory goes by.
-fn Layers.size(self) -> Int { @piles.map((_, pile) => pile.size).sum() }
+fn Layers.size(self) -> Int {
+  @piles.map((_, pile) => pile.size).sum() + @dropped.values().sum(positions => positions.size)
+}
 
 fn stroke(from: Int, to: Int) -> Change {
   :stroke(:filled, Frozen.of(copy canvas.cells()[from..to]))

@@ -84,6 +84,7 @@ pub fn Ledger.enter(edit self, log: [Edit], edit picture: Picture, canvas: Frame
   next = log[log.size - 1]
   spec was = @verdicts
   proof numbers_are_unique(log)
+  proof numbering.stamps_are_distinct(log)
   prove log == earlier + [next]
   prove every known in earlier {
     known.stamp.author != next.stamp.author or known.stamp.number < next.stamp.number
@@ -103,7 +104,7 @@ pub fn Ledger.enter(edit self, log: [Edit], edit picture: Picture, canvas: Frame
   prove @picks.has_standing_from(log, @verdicts)
   if stands {
     picture.apply(drawn)
-    if not next.is_drawing() { @layers.add(drawn) }  // Its undo may have taken it off its piles.
+    if not next.is_drawing() { @layers.restore(drawn, proof_only(log)) }
   } else {
     withdraw(drawn, log, @verdicts, edit @layers, edit picture, canvas)
   }
@@ -118,6 +119,7 @@ fn withdraw(
   edit picture: Picture,
   canvas: Frame,
 ) {
+  proved require log.all_distinct(known => known.stamp)
   proved require layers.are_from(log, verdicts) and verdicts.is_undone(undone.stamp)
   proved require every part: Part {
     picture.is_merged_at(part, canvas, log, verdicts)
@@ -136,6 +138,6 @@ fn withdraw(
     }
 
     if picture.holder(part) != undone.stamp { continue }
-    picture.hand_over(part, layers.uncover(part, verdicts), canvas)
+    picture.hand_over(part, layers.uncover(part, verdicts, proof_only(log)), canvas)
   }
 }

@@ -1123,3 +1123,69 @@ test "a fit to the same frame is an edit, and can be undone and redone after a c
     """
   with_tool(() => expect_report(input, [printed]))
 }
+
+test "a covered stroke that was redone many times is uncovered, and undone, once" with scenarios {
+  input = """
+    canvas 2 3
+    devices a b
+    faults
+    a fill 1,1
+    a erase 1,1:1,3
+    sync
+    a undo a 1
+    a redo a 1
+    a undo a 1
+    a redo a 1
+    a undo a 1
+    a redo a 1
+    a undo
+    show
+    a undo
+    show
+    a redo
+    sync
+    b history
+    """
+  printed = """
+    a: 2 rows, 3 columns, 9 edits
+        2 2 2
+    3 | # # #
+    3 | # # #
+
+    b: 2 rows, 3 columns, 2 edits
+        1 1 1
+    0 | . . .
+    3 | # # #
+
+    Tick 3: the replicas differ. Packets: 8 sent, 0 lost, 0 duplicated. Crashes: 0.
+
+    a: 2 rows, 3 columns, 10 edits
+        0 0 0
+    0 | . . .
+    0 | . . .
+
+    b: 2 rows, 3 columns, 2 edits
+        1 1 1
+    0 | . . .
+    3 | # # #
+
+    Tick 3: the replicas differ. Packets: 8 sent, 0 lost, 0 duplicated. Crashes: 0.
+
+    b's history:
+      a's edit 1 painted 1,1:1,3 2,1:2,3
+      a's edit 2 erased 1,1:1,3 (undone)
+
+    a: 2 rows, 3 columns, 11 edits
+        2 2 2
+    3 | # # #
+    3 | # # #
+
+    b: 2 rows, 3 columns, 11 edits
+        2 2 2
+    3 | # # #
+    3 | # # #
+
+    Tick 5: the replicas agree. Packets: 14 sent, 0 lost, 0 duplicated. Crashes: 0.
+    """
+  with_tool(() => expect_report(input, [printed]))
+}

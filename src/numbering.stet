@@ -45,6 +45,16 @@ pub proof fn numbers_are_unique(log: [Edit]) {
   }
 }
 
+pub proof fn stamps_are_distinct(log: [Edit]) {
+  require is_numbered(log)
+  claim log.all_distinct(known => known.stamp)
+
+  if log.last() is some(last) {
+    stamps_are_distinct(log[..log.size - 1])
+    has_each_number(log[..log.size - 1], last.stamp.author, last.stamp.number)
+  }
+}
+
 pub proof fn has_each_number(log: [Edit], author: DeviceId, number: Int) {
   require is_numbered(log)
   claim has_edit(log, author, number) == (1 <= number <= count_by(author, log))

@@ -34,3 +34,7 @@ done
 printf 'a fill 1,1\na clear 1,1\nsync\nb undo a 2\nb undo a 1\nb redo\nb history\n' |
   expect_filled '1000 1000' 3000000 'a million cells'
 grep -q "^  a's edit 2 erased 1,1:1,1000 2,1:2,1000 .* 1000,1:1000,1000 (undone)\$" out
+
+# A covered stroke is redone many times, and then comes to the top.
+{ printf 'a fill 1,1\na clear 1,1\n'; repeat 100000 'a undo a 1;a redo a 1'; repeat 2 'a undo'; } |
+  expect_filled '20 20' 0 'a covered stroke'
