@@ -21,6 +21,11 @@ test "the top row of a rotated picture is the left column of the sheet" {
     == :stroke(:filled, Frozen.of([Cell { x: 1, y: 1 }, Cell { x: 1, y: 2 }]))
 }
 
+test "a stroke that names a block 200 times keeps its cells once" {
+  blocks = List.filled(200, span((1, 1), (3, 2)))
+  expect translate(:draw(:filled, blocks), rotated()) is some(:stroke(_, cells)) and cells.size == 6
+}
+
 test "a resize keeps the corner that's at the top left of the screen" {
   expect translate(:resize(Extent { rows: 1, columns: 4 }), rotated())
     == :reframe(Frame { left: 1, top: -1, right: 1, bottom: 2 })
