@@ -70,6 +70,9 @@ pub fn translate(gesture: Gesture, seen: Picture) -> Change? {
       }
   }
 
+  // No stroke or fill keeps a cell twice, so it takes no more room than the cells that it covers.
+  claim if succeeds and result is some(:stroke(_, cells)) { cells.value.all_distinct(cell => cell) }
+
   claim if gesture is :turn(turn) {
     succeeds and result == :orient(seen.view.orientation.turned(turn))
   }
