@@ -24,7 +24,8 @@
 13. A saved doodle, played with no options, prints exactly what that doodle prints.
 14. A script plays the same, and its messages give the same line numbers, whichever of the three
     endings its lines have.
-15. The memory for a stroke's cells doesn't grow with how often it's redone.
+15. The memory for a stroke's cells doesn't grow with how often it names them, or how often it's
+    redone.
 
 ## Other rules
 - Competing edits are ranked, and the time of day has no part in that. An edit beats all that its

@@ -13,8 +13,8 @@ pub spec fn share_a_side(a: Cell, b: Cell) -> Bool {
 pub fn region(picture: Picture, start: Cell) -> List<Cell> {
   require picture.view.frame.has(start)
 
-  // It covers only visible cells of that ink.
-  claim result.size > 0 and result[0] == start
+  // It covers only visible cells of that ink, once each.
+  claim result.size > 0 and result[0] == start and result.all_distinct(cell => cell)
   claim every cell in result { shows_ink(picture, cell, picture.ink_at(start)) }
 
   // It never jumps a line, and never stops short of one.
@@ -29,7 +29,7 @@ pub fn region(picture: Picture, start: Cell) -> List<Cell> {
     invariant 0 <= done <= covered.size and covered.size > 0 and covered[0] == start
     invariant every cell: Cell { seen.has(cell) == covered.has(cell) }
     invariant every cell in covered { shows_ink(picture, cell, ink) }
-    invariant is_joined(covered)
+    invariant is_joined(covered) and covered.all_distinct(cell => cell)
     invariant every at in 0..done { has_spread_from(covered[at], covered, picture, ink) }
 
     found = neighbors(picture.view.frame, covered[done])
@@ -47,6 +47,8 @@ fn neighbors(frame: Frame, cell: Cell) -> List<Cell> {
   claim every other: Cell {
     result.has(other) == (frame.has(other) and share_a_side(cell, other))
   }
+
+  claim result.all_distinct(other => other)
 
   var beside = List<Cell>()
   if cell.x > frame.left { beside.push(Cell { ..cell, x: cell.x - 1 }) }

@@ -46,10 +46,18 @@ pub fn Frame.has(self, cell: Cell) -> Bool {
 
 pub fn Frame.cells(self) -> List<Cell> {
   claim every cell: Cell { result.has(cell) == @has(cell) }
+  claim result.all_distinct(cell => cell)
 
   var cells = List<Cell>()
   for y in @top..@bottom + 1 {
-    for x in @left..@right + 1 { cells.push(Cell { x, y }) }
+    invariant cells.all_distinct(cell => cell) and every cell in cells { cell.y < y }
+
+    for x in @left..@right + 1 {
+      invariant cells.all_distinct(cell => cell)
+      invariant every cell in cells { cell.y < y or (cell.y == y and cell.x < x) }
+
+      cells.push(Cell { x, y })
+    }
   }
 
   cells

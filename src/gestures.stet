@@ -4,6 +4,7 @@ import ./edits { Change, Ink }
 import ./flood
 import ./geometry { Cell, Extent, Frame, Side, Spot, Turn, View, can_show }
 import ./picture { Picture }
+import ./sweep
 
 // A rectangle of the screen, by any two opposite corners.
 pub data Block { from: Spot, to: Spot }
@@ -157,14 +158,16 @@ fn frame_under(block: Block, view: View) -> Frame {
 
 fn cells_under(blocks: [Block], view: View) -> List<Cell> {
   claim succeeds == every block in blocks { view.shows(block.from) and view.shows(block.to) }
-  claim if succeeds { are_under(result, blocks, view) }
+  claim if succeeds {
+    are_under(result, blocks, view) and result.all_distinct(cell => cell)
+  }
 
-  var cells = List<Cell>()
+  var frames = List<Frame>()
   for block in blocks {
     if not view.shows(block.from) or not view.shows(block.to) { fail Refusal.not_visible }
     proof product_grows(block.rows(), block.columns(), view.rows(), view.columns())
-    cells.append(frame_under(block, view).cells())
+    frames.push(frame_under(block, view))
   }
 
-  cells
+  sweep.cells_in(frames)
 }

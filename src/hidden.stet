@@ -63,14 +63,12 @@ pub fn blocks_over(cells: [Cell], view: View) -> List<Block> {
   row_blocks(cells.map(cell => view.spot_of(cell)))
 }
 
-// Puts the spots in reading order, and joins those that are side by side. A stroke whose blocks
-// overlap has some spots twice.
+// Puts the spots in reading order, and joins those that are side by side.
 fn row_blocks(take spots: List<Spot>) -> List<Block> {
   claim every spot: Spot { covers(result, spot) == (old spots).has(spot) }
   claim every block in result { is_in_one_row(block) }
 
   spots.sort_by(spot => (spot.row, spot.column))
-  spots.dedup()
   var blocks = List<Block>()
   for at, spot in spots {
     invariant every block in blocks { is_in_one_row(block) }

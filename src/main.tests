@@ -1189,3 +1189,40 @@ test "a covered stroke that was redone many times is uncovered, and undone, once
     """
   with_tool(() => expect_report(input, [printed]))
 }
+
+test "blocks that repeat or overlap make one stroke over their cells" with scenarios {
+  input = """
+    canvas 3 3
+    devices a b
+    faults
+    a paint 1,1:2,2 2,2:1,1 2,2:3,3 2,2 1,1:2,2
+    a erase 2,1:2,3 2,2 2,3:2,1
+    a crop 2,1:3,3
+    a undo a 2
+    sync
+    b history
+    """
+  printed = """
+    b's history:
+      a's edit 1 painted 0,1:0,2 1,1:1,3 2,2:2,3
+      a's edit 2 erased 1,1:1,3 (undone)
+      a's edit 3 framed 1,1:2,3
+
+    a: 2 rows, 3 columns, 4 edits
+        1 2 2
+    3 | # # #
+    2 | . # #
+    Outside the crop:
+      a's edit 1 painted 0,1:0,2
+
+    b: 2 rows, 3 columns, 4 edits
+        1 2 2
+    3 | # # #
+    2 | . # #
+    Outside the crop:
+      a's edit 1 painted 0,1:0,2
+
+    Tick 3: the replicas agree. Packets: 8 sent, 0 lost, 0 duplicated. Crashes: 0.
+    """
+  with_tool(() => expect_report(input, [printed]))
+}

@@ -47,3 +47,15 @@ expect_quick_agreement run idle
   printf 'b erase 1,1\nsync\n'
 } > storm
 expect_quick_agreement run storm
+
+# A stroke's work mustn't grow with the cells that it names again. These name two billion and half a
+# billion, and have a million each.
+{
+  printf 'canvas 1000 1000\ndevices a b\na paint '
+  yes '1,1:1000,1000' | head -n 2000 | tr '\n' ' '
+  printf '\na erase '
+  seq 1000 | sed 's/.*/1,&:1000,1000/' | tr '\n' ' '
+  printf '\na undo\nsync\n'
+} > overlaps
+expect_quick_agreement run overlaps
+test "$(tr -cd '#' < out | wc -c)" -eq 2000000
