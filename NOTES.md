@@ -1,9 +1,7 @@
 # Notes
 
 ## Open questions
-- What should `fit` do when the filled cells lie so far apart that their rectangle has over a
-  million cells? It can't keep both rule 8 and rule 11. For now it's refused, as a fit with no
-  filled cell is, with a message that gives the limit.
+None.
 
 ## Rules that must always hold
 1. My stroke stays on the same part of the picture, however any device flips or rotates it.
@@ -48,6 +46,7 @@
   compete, so both take effect.
 - A fit is a crop to the smallest rectangle that holds every filled cell that its device has,
   visible or hidden. Erased cells and undone paint don't count. With no filled cell it's refused.
+- A fit whose rectangle has over a million cells is refused, with exit 1 and no edit.
 - A fit makes an edit even if the frame is that already. It keeps the frame that it was made with,
   whatever paint arrives or is undone later.
 - There are no colors. A cell is filled or blank.
