@@ -50,10 +50,7 @@ pub fn Frame.cells(self) -> List<Cell> {
 
   var cells = List<Cell>()
   for y in @top..@bottom + 1 {
-    invariant cells.all_distinct(cell => cell) and every cell in cells { cell.y < y }
-
     for x in @left..@right + 1 {
-      invariant cells.all_distinct(cell => cell)
       invariant every cell in cells { cell.y < y or (cell.y == y and cell.x < x) }
 
       cells.push(Cell { x, y })

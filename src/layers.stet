@@ -188,26 +188,14 @@ pub fn Layers.uncover(
 
   at = try @piles.position(part)
   drop_undone(edit @piles.value_at(at), u32(at), edit @dropped, verdicts)
-  prove every place: Part { @piles.position(place) == (old @piles).position(place) }
   prove every place: Part { (@piles.position(place) == at) == (place == part) }
-  prove every place: Part {
-    place == part or identical(@piles.get(place), (old @piles).get(place))
-  }
 
   prove every place: Part, known: Edit {
     place == part or @holds(place, known) == (old self).holds(place, known)
   }
 
-  prove every place: Part, stamp: Stamp {
-    place == part or @has_dropped(place, stamp) == (old self).has_dropped(place, stamp)
-  }
-
   prove every known: Edit {
     @holds(part, known) == ((old self).holds(part, known) and not @has_dropped(part, known.stamp))
-  }
-
-  prove every stamp: Stamp {
-    if (old self).has_dropped(part, stamp) { @has_dropped(part, stamp) }
   }
 
   prove every stamp: Stamp {

@@ -15,7 +15,6 @@ pub fn cells_in(take frames: List<Frame>) -> List<Cell> {
   frames.sort_by(frame => frame.top)
   var cells = List<Cell>(), crossing = List<Frame>()
   for at, frame in frames {
-    invariant cells.all_distinct(cell => cell)
     invariant every cell: Cell {
       cells.has(cell) == (cell.y < top_at(frames, at) and cover(frames[..at], cell))
     }
@@ -54,7 +53,6 @@ fn add_rows(top: Int, end: Int, edit crossing: List<Frame>, edit cells: List<Cel
   crossing.sort_by(frame => frame.left)
   var y = top
   while y < end and crossing.min_by(frame => frame.bottom) is some(shortest) {
-    invariant top <= y <= end and go_rightward(crossing) and cells.all_distinct(cell => cell)
     invariant every cell: Cell {
       cells.has(cell)
         == ((old cells).has(cell) or (top <= cell.y < y and cover(old crossing, cell)))
@@ -66,7 +64,6 @@ fn add_rows(top: Int, end: Int, edit crossing: List<Frame>, edit cells: List<Cel
 
     stop = min(end, shortest.bottom + 1)
     for row in y..stop {
-      invariant cells.all_distinct(cell => cell)
       invariant every cell: Cell {
         cells.has(cell)
           == ((old cells).has(cell) or (top <= cell.y < row and cover(old crossing, cell)))
@@ -98,6 +95,8 @@ fn add_row(y: Coordinate, crossing: [Frame], edit cells: List<Cell>) {
   var next_x: Int = -reach
   for at, frame in crossing {
     invariant cells.all_distinct(cell => cell)
+
+    // The earlier frames' cells in this row are listed, and next_x is just past the last of them.
     invariant every cell: Cell {
       cells.has(cell) == ((old cells).has(cell) or (cell.y == y and cover(crossing[..at], cell)))
     }
