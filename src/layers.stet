@@ -228,6 +228,7 @@ fn drop_undone(
   }
 }
 
+// Only undone edits have gone from the top, and `dropped` has gained a note for just those.
 spec fn has_lost_its_top(
   pile: [Frozen<Edit>],
   was: [Frozen<Edit>],
