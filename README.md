@@ -14,8 +14,8 @@ cells of that sheet, and turns and crops only change the view. NOTES.md says who
     tmp/main doodle --seed 7 --steps 100  # makes up a session for three devices
     tmp/main doodle --seed 7 --script     # prints a made-up script instead of playing it
 
-The same seed repeats a run exactly. It's `--seed` if that's given, or else the script's own, or else
-1. A doodle's script begins with its seed, so it plays back with no options.
+The same seed repeats a run exactly. A `--seed` overrides a script's own, and with neither the seed
+is 1. A doodle's script begins with its seed, so it plays back with no options.
 
 The first example prints this, and the same for the tablet:
 
@@ -100,7 +100,11 @@ at each painted or erased cell once, which takes about 6 ms for a million.
 100,000 one-cell strokes and as many undos take about half a second. A device's first undo indexes
 every cell of its standing strokes, which takes memory from then on. Undoing a clear of a million
 cells on three devices takes about 2 seconds and 560 MB in all, or 9 seconds and 1.5 GB if there are
-twenty strokes of that size.
+twenty strokes of that size. While an indexed stroke is undone, each device keeps up to about 4 more
+bytes for each of its cells.
+
+The memory for a stroke's cells doesn't grow with how often it's redone, or how often it names them.
+A `paint` that names a million cells 200 times takes under 100 MB, as naming them once does.
 
 ## What's proved
 
@@ -117,6 +121,7 @@ Drawing:
 
 - A stroke takes exactly the cells that were under it on its author's screen. While it stands, it
   marks those and no others on any device, unless a later stroke holds them.
+- A stroke, a fill or a clear keeps each of its cells once, however its blocks repeat or overlap.
 - Flips and rotations move each cell on the screen as they would on paper.
 - A fill or a clear takes exactly the joined region of blank or filled cells that its author could
   see. One that changes nothing on that screen leaves every device, the network and the random
@@ -177,6 +182,10 @@ Saving and syncing:
 - The words of each refusal.
 - That a step doesn't get much slower with the edits and paint that came before it. A report, a
   history and a fit do, and an undo first indexes the edits that have come since the last one.
+- That the index for undos has no more entries than the edits have cells, turns and frames, however
+  often they're redone. The figures for memory are measured by hand.
+- That a saved doodle prints what the doodle prints, and that a script plays the same, with the same
+  line numbers, whichever endings its lines have.
 - That a line is refused for its size just if it asks for over a million cells.
 - Reading scripts and options, making the blank canvas, and looking up a cell's ink.
 - The printed text: the grid, the clues, the last line, and each hidden stroke's author, number and
