@@ -1,8 +1,13 @@
 # Pixels on a Shifting Canvas
 
-Several devices draw one nonogram. One may flip, rotate or crop it while another paints offline, and
-each stroke still lands where it was meant to. This command simulates the devices and an unreliable
-network with crashes, and prints each picture, its clues and any strokes outside the crop.
+A *nonogram* is a puzzle that hides a picture in a grid, whose cells are each filled or blank. Every
+row and column has a *clue*, which gives the lengths of its runs of filled cells, in order. So the
+row `# # . #` has the clue `2 1`. A solver gets only the clues, and works out the picture from them.
+
+An artist draws such puzzles on several devices. One may flip, rotate or crop the picture while
+another paints offline, and each stroke should still land where it was meant to. This command plays
+a script of her steps on simulated devices, over an unreliable network with crashes. It then prints
+each device's picture, its clues and any strokes outside the crop.
 
 Paint lies on a sheet that never moves. A device translates each gesture through its own view into
 cells of that sheet, and turns and crops only change the view. NOTES.md says who wins a conflict.
