@@ -1,15 +1,36 @@
 // These tests run the real main on a simulated machine.
 import server/scenarios { CommandResult, run_command }
 
-const perahu: [u8] = embed "../examples/perahu.txt"
+with scenarios
 
-fn with_tool(scene: fn()) { scenarios.run(main, autostart: false, scene) }
+fn run_tool(arguments: Str, input: [u8] = [], files: [(Str, [u8])] = []) -> CommandResult {
+  var ended = CommandResult {}
+  scenarios.run(main, autostart: false, files: files, () => {
+    ended = run_command(arguments, input)
+  })
+
+  ended
+}
+
+fn play(input: [u8]) -> CommandResult { run_tool("run -", input) }
+
+fn play_file(contents: [u8]) -> CommandResult {
+  run_tool("run script", files: [("script", contents)])
+}
+
+// How the tool ends at a mistake or a refused step, after what earlier steps printed.
+fn refusal(line_number: Int, reason: Str, after: Str = "") -> CommandResult {
+  CommandResult { exit_code: 1, stdout: after, stderr: "canvas: line {line_number}: {reason}\n" }
+}
+
+fn expect_report(input: Str, lines: [Str]) {
+  expect play(input) == CommandResult { exit_code: 0, stdout: lines.join("\n") + "\n" }
+}
 
 // Plays some steps while two devices are apart, syncs them, and returns what both then show,
 // without the heading and the column clues.
 fn merged(canvas: Str, steps: [Str]) -> List<Text> {
-  input = "canvas {canvas}\ndevices phone tablet\n{steps.join("\n")}\nsync"
-  printed = run_command("run -", input: input).stdout
+  printed = play("canvas {canvas}\ndevices phone tablet\n{steps.join("\n")}\nsync").stdout
   expect printed.contains("the replicas agree")
   printed.cut_text("\n\n").0.lines().filter_map(line => {
     if line.contains("'s edit") {
@@ -20,7 +41,9 @@ fn merged(canvas: Str, steps: [Str]) -> List<Text> {
   })
 }
 
-test "the README's example" with scenarios {
+const perahu: [u8] = embed "../examples/perahu.txt"
+
+test "the README's example" {
   boat = """
     6 rows, 7 columns, 8 edits
           1 2 3 3
@@ -35,97 +58,80 @@ test "the README's example" with scenarios {
       phone's edit 1 painted 0,6
       phone's edit 2 painted 0,5
     """
-  with_tool(() => {
-    printed = run_command("run - --seed {each(1..5)}", input: perahu.utf8_lossy()).stdout
-    expect printed.cut_text("Tick").0 == "phone: {boat}\n\ntablet: {boat}\n\n"
-  })
+  printed = run_tool("run - --seed {each(1..5)}", input: perahu.utf8_lossy()).stdout
+  expect printed.cut_text("Tick").0 == "phone: {boat}\n\ntablet: {boat}\n\n"
 }
 
-test "an offline stroke follows the other device's rotation" with scenarios {
-  with_tool(() => {
-    expect merged("2 3", ["phone paint 1,1:1,2", "tablet rotate right"]) == [".#", ".#", ".."]
-  })
+test "an offline stroke follows the other device's rotation" {
+  expect merged("2 3", ["phone paint 1,1:1,2", "tablet rotate right"]) == [".#", ".#", ".."]
 }
 
-test "a fill doesn't pour through a wall that was erased elsewhere" with scenarios {
-  with_tool(() => {
-    (filler, eraser) = each(("phone", "tablet"), ("tablet", "phone"))
-    apart = "{eraser} erase 1,3\n{filler} fill 1,1"
-    expect merged("1 5", ["phone paint 1,3", "sync", apart]) == ["##..."]
-  })
+test "a fill doesn't pour through a wall that was erased elsewhere" {
+  (filler, eraser) = each(("phone", "tablet"), ("tablet", "phone"))
+  apart = "{eraser} erase 1,3\n{filler} fill 1,1"
+  expect merged("1 5", ["phone paint 1,3", "sync", apart]) == ["##..."]
 }
 
-test "a fill doesn't spread into cells that were added elsewhere" with scenarios {
-  with_tool(() => {
-    expect merged("1 2", ["phone resize 2 3", "tablet fill 1,1"]) == ["##.", "..."]
-  })
+test "a fill doesn't spread into cells that were added elsewhere" {
+  expect merged("1 2", ["phone resize 2 3", "tablet fill 1,1"]) == ["##.", "..."]
 }
 
-test "clearing a shape spares the part of it that's cropped away" with scenarios {
-  with_tool(() => {
-    expect merged("1 4", [
-      "phone fill 1,1", "phone crop 1,2:1,3", "phone clear 1,1", "phone crop 1,0:1,3",
-    ]) == ["#..#"]
-  })
+test "clearing a shape spares the part of it that's cropped away" {
+  expect merged("1 4", [
+    "phone fill 1,1", "phone crop 1,2:1,3", "phone clear 1,1", "phone crop 1,0:1,3",
+  ]) == ["#..#"]
 }
 
-fn expect_report(input: Str, lines: [Str]) {
-  expect run_command("run -", input: input)
-    == CommandResult { exit_code: 0, stdout: lines.join("\n") + "\n" }
-}
-
-test "a clear on a blank spot spares a drawing that was made offline" with scenarios {
+test "a clear on a blank spot spares a drawing that was made offline" {
   input = "canvas 3 3\ndevices phone tablet\nfaults\n"
     + "phone offline\nphone paint 1,1:3,3\ntablet clear 1,1\nphone online\nsync\n"
   shown = "3 rows, 3 columns, 1 edit\n    3 3 3\n3 | # # #\n3 | # # #\n3 | # # #\n"
-  with_tool(() => expect_report(input, [
+  expect_report(input, [
     "phone: {shown}",
     "tablet: {shown}",
     "Tick 3: the replicas agree. Packets: 8 sent, 0 lost, 0 duplicated. Crashes: 0.",
-  ]))
+  ])
 }
 
-test "a fill on a filled spot doesn't bring back what was erased offline" with scenarios {
+test "a fill on a filled spot doesn't bring back what was erased offline" {
   input = "canvas 2 3\ndevices phone tablet\nfaults\nphone paint 1,1:2,3\nsync\n"
     + "phone offline\nphone erase 1,2\ntablet rotate right\ntablet fill 1,1\nphone online\nsync\n"
   shown = "3 rows, 2 columns, 3 edits\n      1\n    3 1\n2 | # #\n1 | # .\n2 | # #\n"
-  with_tool(() => expect_report(input, [
+  expect_report(input, [
     "phone: {shown}",
     "tablet: {shown}",
     "Tick 5: the replicas agree. Packets: 16 sent, 0 lost, 0 duplicated. Crashes: 0.",
-  ]))
+  ])
 }
 
-test "a fill or a clear that changes nothing takes no number and holds no cell" with scenarios {
+test "a fill or a clear that changes nothing takes no number and holds no cell" {
   input = "canvas 2 3\ndevices phone\nfaults\n"
     + "phone paint 1,1:1,2\nphone fill 1,1\nphone clear 2,3\nphone paint 1,3\nphone crop 2,1:2,3\n"
-  with_tool(() => expect_report(input, [
+  expect_report(input, [
     "phone: 1 row, 3 columns, 3 edits\n    0 0 0\n0 | . . .",
     "Outside the crop:\n  phone's edit 1 painted 0,1:0,2\n  phone's edit 2 painted 0,3\n",
     "Tick 0: the replicas agree. Packets: 0 sent, 0 lost, 0 duplicated. Crashes: 0.",
-  ]))
+  ])
 }
 
-test "an erasure of a blank cell, and a clear of a filled one, still compete" with scenarios {
+test "an erasure of a blank cell, and a clear of a filled one, still compete" {
   input = "canvas 2 3\ndevices phone tablet\nfaults\nphone paint 2,1\nsync\nphone offline\n"
     + "phone paint 1,1:2,3\ntablet erase 1,2\ntablet clear 2,1\nphone online\nsync\n"
   shown = "2 rows, 3 columns, 4 edits\n      1 1 2\n1 1 | # . #\n  2 | . # #\n"
-  with_tool(() => expect_report(input, [
+  expect_report(input, [
     "phone: {shown}",
     "tablet: {shown}",
     "Tick 5: the replicas agree. Packets: 16 sent, 0 lost, 0 duplicated. Crashes: 0.",
-  ]))
+  ])
 }
 
-test "a clear on an erased spot doesn't help its device win a later conflict" with scenarios {
-  with_tool(() => {
-    expect merged("1 2", [
-      "phone erase 1,1", "sync", "phone clear 1,1", "phone erase 1,2", "tablet paint 1,2",
-    ]) == [".#"]
-  })
+test "a clear on an erased spot doesn't help its device win a later conflict" {
+  expect merged("1 2", [
+    "phone erase 1,1", "sync", "phone clear 1,1", "phone erase 1,2", "tablet paint 1,2",
+  ]) == [".#"]
 }
 
-test "a fill or a clear that would change nothing can still be refused" with scenarios {
+test "a fill or a clear that would change nothing can still be refused" {
   outside = "that's outside the picture that this device shows"
   crashed = "that device has crashed, so restart it first"
   (steps, reason) = each(
@@ -134,63 +140,42 @@ test "a fill or a clear that would change nothing can still be refused" with sce
     ("a crash\na fill 1,1", crashed),
     ("a crash\na clear 1,2", crashed),
   )
-  with_tool(() => {
-    expect run_command("run -", input: "canvas 1 2\ndevices a\na paint 1,1\n{steps}")
-      == CommandResult { exit_code: 1, stderr: "canvas: line 5: {reason}\n" }
-  })
+  expect play("canvas 1 2\ndevices a\na paint 1,1\n{steps}") == refusal(5, reason)
 }
 
-test "a stroke that another device cropped out is listed, and comes back" with scenarios {
-  with_tool(() => {
-    apart = "phone paint 1,2:1,4\ntablet resize 1 2"
-    expect merged("1 4", [apart]) == [".#", "phone's edit 1 painted 1,3:1,4"]
-    expect merged("1 4", [apart, "sync", "tablet resize 1 4"]) == [".###"]
-  })
+test "a stroke that another device cropped out is listed, and comes back" {
+  apart = "phone paint 1,2:1,4\ntablet resize 1 2"
+  expect merged("1 4", [apart]) == [".#", "phone's edit 1 painted 1,3:1,4"]
+  expect merged("1 4", [apart, "sync", "tablet resize 1 4"]) == [".###"]
 }
 
-test "the same rotation on both devices turns the picture once" with scenarios {
-  with_tool(() => {
-    expect merged("1 2", ["phone paint 1,1", "phone rotate left", "tablet rotate left"])
-      == [".", "#"]
-  })
+test "the same rotation on both devices turns the picture once" {
+  expect merged("1 2", ["phone paint 1,1", "phone rotate left", "tablet rotate left"]) == [".", "#"]
 }
 
-test "show prints each device's own state, even if a later step is refused" with scenarios {
-  with_tool(() => {
-    input = "canvas 1 1\ndevices a b\na offline\na paint 1,1\nb crash\nshow\na paint 1,2"
-    expect run_command("run -", input: input) == CommandResult {
-      exit_code: 1,
-      stdout: "a (offline): 1 row, 1 column, 1 edit\n    1\n1 | #\n\n"
-        + "b (crashed): 1 row, 1 column, 0 edits\n    0\n0 | .\n\n"
-        + "Tick 0: the replicas differ. Packets: 0 sent, 0 lost, 0 duplicated. Crashes: 1.\n\n",
-      stderr: "canvas: line 7: that's outside the picture that this device shows\n",
-    }
-  })
+test "show prints each device's own state, even if a later step is refused" {
+  input = "canvas 1 1\ndevices a b\na offline\na paint 1,1\nb crash\nshow\na paint 1,2"
+  expect play(input) == refusal(
+    7,
+    "that's outside the picture that this device shows",
+    after: "a (offline): 1 row, 1 column, 1 edit\n    1\n1 | #\n\n"
+      + "b (crashed): 1 row, 1 column, 0 edits\n    0\n0 | .\n\n"
+      + "Tick 0: the replicas differ. Packets: 0 sent, 0 lost, 0 duplicated. Crashes: 1.\n\n",
+  )
 }
 
-test "nothing is played if any line can't be understood" with scenarios {
-  with_tool(() => {
-    expect run_command("run -", input: "canvas 1 1\ndevices a\nshow\na paint 9,9\na fill")
-      == CommandResult {
-        exit_code: 1,
-        stderr: "canvas: line 5: expected `fill ROW,COLUMN`, but found `fill`\n",
-      }
-  })
+test "nothing is played if any line can't be understood" {
+  expect play("canvas 1 1\ndevices a\nshow\na paint 9,9\na fill")
+    == refusal(5, "expected `fill ROW,COLUMN`, but found `fill`")
 }
 
-fn expect_too_large(line_number: Int, input: Str) {
-  expect run_command("run -", input: input) == CommandResult {
-    exit_code: 1,
-    stderr: "canvas: line {line_number}: a picture may show at most a million cells\n",
-  }
-}
-
-test "a canvas of over a million cells is refused" with scenarios {
+test "a canvas of over a million cells is refused" {
   size = each("1001 1000", "1 1000001", "100000 100000", "10000000000 1")
-  with_tool(() => expect_too_large(1, "canvas {size}\ndevices phone\nphone resize 2 2\n"))
+  expect play("canvas {size}\ndevices phone\nphone resize 2 2\n")
+    == refusal(1, "a picture may show at most a million cells")
 }
 
-test "nothing is played if a resize or a crop asks for over a million cells" with scenarios {
+test "nothing is played if a resize or a crop asks for over a million cells" {
   gesture = each(
     "resize 10 1000000000",
     "resize 101 9901",
@@ -202,19 +187,19 @@ test "nothing is played if a resize or a crop asks for over a million cells" wit
     "crop -99999999999999999999,1:1,1",
   )
   input = "canvas 2 2\ndevices phone\nshow\nphone {gesture}\nphone resize 2 2\n"
-  with_tool(() => expect_too_large(4, input))
+  expect play(input) == refusal(4, "a picture may show at most a million cells")
 }
 
-test "exactly a million cells are allowed, in any shape" with scenarios {
+test "exactly a million cells are allowed, in any shape" {
   input = "canvas 1000 1000\ndevices phone\nfaults\nphone resize 1 1000000\nphone paint 1,1000000\n"
     + "phone crop 1,999501:2000,1000000\nphone crop 1,499:2,500\n"
-  with_tool(() => expect_report(input, [
+  expect_report(input, [
     "phone: 2 rows, 2 columns, 4 edits\n    0 1\n1 | . #\n0 | . .\n",
     "Tick 0: the replicas agree. Packets: 0 sent, 0 lost, 0 duplicated. Crashes: 0.",
-  ]))
+  ])
 }
 
-test "replicas that only look alike are said to differ, until they sync" with scenarios {
+test "replicas that only look alike are said to differ, until they sync" {
   steps = each(
     "c offline\nc paint 1,2\na crop 1,1\nsync\na offline\nc online\nsync",  // Hidden paint.
     "a paint 1,1\nb paint 1,1\nc paint 1,1",  // Which edit holds a cell.
@@ -223,53 +208,41 @@ test "replicas that only look alike are said to differ, until they sync" with sc
     "a offline\na resize 1 2",  // Which holds the frame.
   )
   input = "canvas 1 2\ndevices a b c\n{steps}\n"
-  with_tool(() => {
-    apart = run_command("run -", input: input).stdout
-    grids = apart.lines().filter(line => line.has('|'))
-    expect grids == [grids[0]; 3]
-    expect apart.contains("the replicas differ")
-    expect run_command("run -", input: input + "a online\nsync").stdout
-      .contains("the replicas agree")
-  })
+  apart = play(input).stdout
+  grids = apart.lines().filter(line => line.has('|'))
+  expect grids == [grids[0]; 3]
+  expect apart.contains("the replicas differ")
+  expect play(input + "a online\nsync").stdout.contains("the replicas agree")
 }
 
-test "a doodle's script plays the same run again" with scenarios {
-  with_tool(() => {
-    played = run_command("doodle --seed=-7")
-    expect played.stdout.contains("the replicas agree")
-    expect run_command("run - --seed=-7", input: run_command("doodle --seed=-7 --script").stdout)
-      == played
-    expect run_command("doodle --seed=8") != played
-  })
+test "a doodle's script plays the same run again" {
+  played = run_tool("doodle --seed=-7")
+  expect played.stdout.contains("the replicas agree")
+  expect run_tool("run - --seed=-7", input: run_tool("doodle --seed=-7 --script").stdout) == played
+  expect run_tool("doodle --seed=8") != played
 }
 
-test "a saved doodle plays back without its seed being given again" with scenarios {
+test "a saved doodle plays back without its seed being given again" {
   seed = each(38, 2)
-  with_tool(() => {
-    saved = run_command("doodle --seed {seed} --script").stdout
-    expect run_command("run -", input: saved) == run_command("doodle --seed {seed}")
-  })
+  saved = run_tool("doodle --seed {seed} --script").stdout
+  expect play(saved) == run_tool("doodle --seed {seed}")
 }
 
-test "any saved doodle prints what that doodle prints" (seed: Int?, steps: u8) with scenarios {
+test "any saved doodle prints what that doodle prints" (seed: Int?, steps: u8) {
   option: Text = if seed is some(number) { " --seed={number}" } else { "" }
   command = "doodle --steps {steps}{option}"
-  with_tool(() => {
-    played = run_command(command)
-    expect played.exit_code == 0
-    expect run_command("run -", input: run_command("{command} --script").stdout) == played
-  })
+  played = run_tool(command)
+  expect played.exit_code == 0
+  expect play(run_tool("{command} --script").stdout) == played
 }
 
-test "the seed decides the faults of a script too" with scenarios {
+test "the seed decides the faults of a script too" {
   input = "canvas 1 1\ndevices a b\nwait 500"
-  with_tool(() => {
-    expect run_command("run -", input: input) == run_command("run - --seed 1", input: input)
-    expect run_command("run -", input: input) != run_command("run - --seed 2", input: input)
-  })
+  expect play(input) == run_tool("run - --seed 1", input: input)
+  expect play(input) != run_tool("run - --seed 2", input: input)
 }
 
-test "a doodle's script begins with its seed" with scenarios {
+test "a doodle's script begins with its seed" {
   saved = """
     seed 2
     canvas 10 10
@@ -282,14 +255,12 @@ test "a doodle's script begins with its seed" with scenarios {
     laptop online
     sync
     """
-  with_tool(() => {
-    expect run_command("doodle --seed 2 --steps 5 --script")
-      == CommandResult { exit_code: 0, stdout: saved + "\n" }
-    expect run_command("doodle --script").stdout.starts_with("seed 1\n")
-  })
+  expect run_tool("doodle --seed 2 --steps 5 --script")
+    == CommandResult { exit_code: 0, stdout: saved + "\n" }
+  expect run_tool("doodle --script").stdout.starts_with("seed 1\n")
 }
 
-test "a script is played with its own seed" with scenarios {
+test "a script is played with its own seed" {
   input = """
     seed 38
     canvas 10 10
@@ -319,26 +290,24 @@ test "a script is played with its own seed" with scenarios {
     0 | . . . . . . . . . .
     0 | . . . . . . . . . .
     """
-  with_tool(() => expect_report(input, [
+  expect_report(input, [
     "phone: {shown}\n\ntablet: {shown}\n\nlaptop: {shown}\n",
     "Tick 15: the replicas agree. Packets: 69 sent, 9 lost, 4 duplicated. Crashes: 1.",
-  ]))
+  ])
 }
 
-test "--seed 1 overrides a script's seed, and a device may be named seed" with scenarios {
+test "--seed 1 overrides a script's seed, and a device may be named seed" {
   input = "# Benih\n\nseed -7 # mine\ncanvas 1 3\ndevices seed tablet\n"
     + "seed paint 1,1\ntablet paint 1,3\nsync\n"
   shown = "1 row, 3 columns, 2 edits\n      1 0 1\n1 1 | # . #\n\n"
-  with_tool(() => {
-    expect run_command("run - --seed 1", input: input) == CommandResult {
-      exit_code: 0,
-      stdout: "seed: {shown}tablet: {shown}"
-        + "Tick 10: the replicas agree. Packets: 30 sent, 3 lost, 1 duplicated. Crashes: 2.\n",
-    }
-  })
+  expect run_tool("run - --seed 1", input: input) == CommandResult {
+    exit_code: 0,
+    stdout: "seed: {shown}tablet: {shown}"
+      + "Tick 10: the replicas agree. Packets: 30 sent, 3 lost, 1 duplicated. Crashes: 2.\n",
+  }
 }
 
-test "a seed line takes just what --seed takes, and plays the same" with scenarios {
+test "a seed line takes just what --seed takes, and plays the same" {
   number = each(
     "0",
     "-0",
@@ -354,78 +323,56 @@ test "a seed line takes just what --seed takes, and plays the same" with scenari
     "-",
   )
   steps = "canvas 1 1\ndevices a b\nwait 50"
-  with_tool(() => {
-    by_option = run_command("run - --seed={number}", input: steps)
-    by_line = run_command("run -", input: "seed {number}\n{steps}")
-    expect by_line.stdout == by_option.stdout
-    expect (by_option.exit_code, by_line.exit_code) is (0, 0) | (2, 1)
-  })
+  by_option = run_tool("run - --seed={number}", input: steps)
+  by_line = play("seed {number}\n{steps}")
+  expect by_line.stdout == by_option.stdout
+  expect (by_option.exit_code, by_line.exit_code) is (0, 0) | (2, 1)
 }
 
-test "nothing is played after a second seed, even with --seed" with scenarios {
+test "nothing is played after a second seed, even with --seed" {
   input = "seed 4\nseed 5\ncanvas 1 3\ndevices phone\nshow\n"
-  with_tool(() => {
-    expect run_command(each("run -", "run - --seed 4"), input: input) == CommandResult {
-      exit_code: 1,
-      stderr: "canvas: line 2: expected `canvas ROWS COLUMNS`, but found `seed 5`\n",
-    }
-  })
+  expect run_tool(each("run -", "run - --seed 4"), input: input)
+    == refusal(2, "expected `canvas ROWS COLUMNS`, but found `seed 5`")
 }
 
-test "a long doodle has its number of steps, of every kind" with scenarios {
-  with_tool(() => {
-    made_up = run_command("doodle --steps 1000 --script").stdout
+test "a long doodle has its number of steps, of every kind" {
+  made_up = run_tool("doodle --steps 1000 --script").stdout
 
-    // Three lines come first. Up to six bring the devices back, and the last one syncs them.
-    expect 1004 <= made_up.lines().size <= 1010
-    for verb in "paint erase fill clear flip rotate crop resize offline crash wait".words() {
-      expect made_up.words().has(verb)
-    }
-  })
+  // Three lines come first. Up to six bring the devices back, and the last one syncs them.
+  expect 1004 <= made_up.lines().size <= 1010
+  for verb in "paint erase fill clear flip rotate crop resize offline crash wait".words() {
+    expect made_up.words().has(verb)
+  }
 }
 
-test "a step on a crashed device, and a bad option" with scenarios {
-  with_tool(() => {
-    expect run_command("run -", input: "canvas 1 1\ndevices a\na crash\na paint 1,1")
-      == CommandResult {
-        exit_code: 1,
-        stderr: "canvas: line 4: that device has crashed, so restart it first\n",
-      }
+test "a step on a crashed device, and a bad option" {
+  expect play("canvas 1 1\ndevices a\na crash\na paint 1,1")
+    == refusal(4, "that device has crashed, so restart it first")
 
-    expect run_command("doodle --steps many").exit_code == 2
-  })
+  expect run_tool("doodle --steps many").exit_code == 2
 }
 
-test "a script that can't be read" with scenarios {
-  with_tool(() => {
-    expect run_command("run x")
-      == CommandResult { exit_code: 2, stderr: "canvas: \"x\": no such file or folder\n" }
-    scenarios.write_file("x", [10, 255])
-    expect run_command("run x")
-      == CommandResult { exit_code: 1, stderr: "canvas: line 2: this isn't UTF-8 text\n" }
-  })
+test "a script that can't be read" {
+  expect run_tool("run x")
+    == CommandResult { exit_code: 2, stderr: "canvas: \"x\": no such file or folder\n" }
+  expect play_file([10, 255]) == refusal(2, "this isn't UTF-8 text")
 }
 
-test "a comment ends at a lone carriage return" with scenarios {
+test "a comment ends at a lone carriage return" {
   input = "canvas 1 3\ndevices phone tablet\r\nfaults\n"
     + "phone paint 1,1 # left\rphone paint 1,3\nsync\r"
   shown = "1 row, 3 columns, 2 edits\n      1 0 1\n1 1 | # . #\n"
-  with_tool(() => expect_report(input, [
+  expect_report(input, [
     "phone: {shown}",
     "tablet: {shown}",
     "Tick 3: the replicas agree. Packets: 8 sent, 0 lost, 0 duplicated. Crashes: 0.",
-  ]))
+  ])
 }
 
-test "a refusal's line number counts every kind of line ending" with scenarios {
+test "a refusal's line number counts every kind of line ending" {
   input = "# Jauh\rcanvas 1 3\r\ndevices phone\r\rphone paint 1,1\n"
     + "phone crop 1000,1001\rphone paint 1,1\r\nphone fit\rshow\r"
-  with_tool(() => {
-    expect run_command("run -", input: input) == CommandResult {
-      exit_code: 1,
-      stderr: "canvas: line 8: can't fit: a picture may show at most a million cells\n",
-    }
-  })
+  expect play(input) == refusal(8, "can't fit: a picture may show at most a million cells")
 }
 
 table Ending | bytes: Str {
@@ -448,16 +395,11 @@ fn Line.bytes(self) -> List<u8> {
   }
 }
 
-fn run_bytes(input: [u8]) -> CommandResult {
-  scenarios.write_file("script", input)
-  run_command("run script")
-}
-
 test "a script plays the same, with the same line numbers, whichever endings it has" (
   before: List<(Line, Ending)>,
   steps: List<(Line, Ending)>,
   header_ending: Ending,
-) with scenarios {
+) {
   header = each(["canvas 1 2", "devices a"], ["", "canvas 1 2"])
   lines = before.filter(line => line.0 is :blank | :comment).map(line => (line.0.bytes(), line.1))
     + header.map(line => (concat([line]), header_ending))
@@ -471,34 +413,26 @@ test "a script plays the same, with the same line numbers, whichever endings it 
     mixed.extend(if ending is :lf and mixed.ends_with("\r") { "\r\n" } else { ending.bytes })
   }
 
-  with_tool(() => { expect run_bytes(mixed) == run_bytes(plain) })
+  expect play_file(mixed) == play_file(plain)
 }
 
-test "a script that ends too soon has the same last line, whichever ending that has"
-    with scenarios {
+test "a script that ends too soon has the same last line, whichever ending that has" {
   (ending, count) = (each(Ending.all), each(1..4))
-  with_tool(() => {
-    expect run_command("run -", input: "canvas 1 1" + ending.bytes.repeat(count)).stderr
-      == "canvas: line {count + 1}: expected `devices NAME...`, but the script ended\n"
-  })
+  expect play("canvas 1 1" + ending.bytes.repeat(count))
+    == refusal(count + 1, "expected `devices NAME...`, but the script ended")
 }
 
-test "bad text is reported on its own line, after a byte-order mark too" with scenarios {
+test "bad text is reported on its own line, after a byte-order mark too" {
   (start, ending) = (each("", "\u{feff}"), each(Ending.all).bytes)
   header = "{start}canvas 1 1{ending}{ending}devices a{ending}"
-  with_tool(() => {
-    expect run_bytes(header).exit_code == 0
-    expect run_bytes(concat([header]) + [255])
-      == CommandResult { exit_code: 1, stderr: "canvas: line 4: this isn't UTF-8 text\n" }
-  })
+  expect play_file(header).exit_code == 0
+  expect play_file(concat([header]) + [255]) == refusal(4, "this isn't UTF-8 text")
 }
 
-test "nothing else ends a line" with scenarios {
+test "nothing else ends a line" {
   other = each("\u{b}", "\u{c}", "\u{1e}", "\u{85}", "\u{2028}", "\u{2029}")
-  with_tool(() => {
-    expect run_command("run -", input: "canvas 1 1 #{other}devices a").stderr
-      == "canvas: line 2: expected `devices NAME...`, but the script ended\n"
-  })
+  expect play("canvas 1 1 #{other}devices a")
+    == refusal(2, "expected `devices NAME...`, but the script ended")
 }
 
 test "a damaged script is played or refused, and never panics" (position: u16, new_byte: u8?) {
@@ -511,43 +445,38 @@ test "a damaged script is played or refused, and never panics" (position: u16, n
 // Plays some steps with no faults, and returns the lines of the first history that they print.
 fn history_after(canvas: Str, steps: [Str]) -> List<Text> {
   input = "canvas {canvas}\ndevices phone tablet\nfaults\n{steps.join("\n")}"
-  run_command("run -", input: input).stdout.cut_text("\n\n").0.lines().map(line => Text(line))
+  play(input).stdout.cut_text("\n\n").0.lines().map(line => Text(line))
 }
 
-test "a history has hidden and covered cells, once each, on the screen as it is now"
-    with scenarios {
-  with_tool(() => {
-    expect history_after("2 3", [
-      "phone paint 1,2:1,3 1,1:1,2 2,1 2,1",
-      "tablet crop 1,2:2,3",
-      "sync",
-      "phone clear 1,1",
-      "tablet rotate right",
-      "sync",
-      "tablet resize 1 1",
-      "tablet crash",
-      "tablet history",
-    ])
-      == [
-        "tablet's history:",
-        "  phone's edit 1 painted 0,1:0,2 1,2 2,2",
-        "  tablet's edit 1 framed 1,1:2,2",
-        "  phone's edit 2 erased 1,2 2,2",
-        "  tablet's edit 2 turned",
-        "  tablet's edit 3 framed 1,1",
-      ]
-  })
+test "a history has hidden and covered cells, once each, on the screen as it is now" {
+  expect history_after("2 3", [
+    "phone paint 1,2:1,3 1,1:1,2 2,1 2,1",
+    "tablet crop 1,2:2,3",
+    "sync",
+    "phone clear 1,1",
+    "tablet rotate right",
+    "sync",
+    "tablet resize 1 1",
+    "tablet crash",
+    "tablet history",
+  ])
+    == [
+      "tablet's history:",
+      "  phone's edit 1 painted 0,1:0,2 1,2 2,2",
+      "  tablet's edit 1 framed 1,1:2,2",
+      "  phone's edit 2 erased 1,2 2,2",
+      "  tablet's edit 2 turned",
+      "  tablet's edit 3 framed 1,1",
+    ]
 }
 
-test "a history changes nothing that's printed after it" with scenarios {
-  with_tool(() => {
-    (start, end) = ("canvas 1 2\ndevices a history\na paint 1,1\n", "wait 50\nhistory erase 1,1")
-    expect run_command("run -", input: "{start}history history\n{end}").stdout
-      == "history's history:\n\n" + run_command("run -", input: start + end).stdout
-  })
+test "a history changes nothing that's printed after it" {
+  (start, end) = ("canvas 1 2\ndevices a history\na paint 1,1\n", "wait 50\nhistory erase 1,1")
+  expect play("{start}history history\n{end}").stdout
+    == "history's history:\n\n" + play(start + end).stdout
 }
 
-test "one device undoes another's erase, and a crashed one lists what it had" with scenarios {
+test "one device undoes another's erase, and a crashed one lists what it had" {
   input = """
     canvas 2 3
     devices phone tablet
@@ -584,10 +513,10 @@ test "one device undoes another's erase, and a crashed one lists what it had" wi
 
     Tick 5: the replicas agree. Packets: 16 sent, 0 lost, 0 duplicated. Crashes: 1.
     """
-  with_tool(() => expect_report(input, [printed]))
+  expect_report(input, [printed])
 }
 
-test "an undo or a redo is refused if its edit doesn't suit it" with scenarios {
+test "an undo or a redo is refused if its edit doesn't suit it" {
   (steps, reason) = each(
     ("wait 0\na undo b 1", "can't undo: this device doesn't have that edit"),
     ("sync\na redo b 1000000000", "can't redo: this device doesn't have that edit"),
@@ -601,25 +530,16 @@ test "an undo or a redo is refused if its edit doesn't suit it" with scenarios {
     ("b crash\nb redo b 1", "that device has crashed, so restart it first"),
     ("b crash\nb undo b 7", "that device has crashed, so restart it first"),
   )
-  with_tool(() => {
-    expect run_command("run -", input: "canvas 1 2\ndevices a b\nb paint 1,1\nb undo b 1\n{steps}")
-      == CommandResult { exit_code: 1, stderr: "canvas: line 6: {reason}\n" }
-  })
+  expect play("canvas 1 2\ndevices a b\nb paint 1,1\nb undo b 1\n{steps}") == refusal(6, reason)
 }
 
-test "a device can't list or undo an edit that it hasn't received" with scenarios {
+test "a device can't list or undo an edit that it hasn't received" {
   input = "canvas 1 2\ndevices phone tablet\nfaults\ntablet paint 1,1\nphone history\n"
-  with_tool(() => {
-    expect run_command("run -", input: input + "phone undo tablet 1\n") == CommandResult {
-      exit_code: 1,
-      stdout: "phone's history:\n\n",
-      stderr: "canvas: line 6: can't undo: this device doesn't have that edit\n",
-    }
-  })
+  expect play(input + "phone undo tablet 1\n")
+    == refusal(6, "can't undo: this device doesn't have that edit", after: "phone's history:\n\n")
 }
 
-test "an undo takes back a fill that leaked, and undoing an outline doesn't spread its fill"
-    with scenarios {
+test "an undo takes back a fill that leaked, and undoing an outline doesn't spread its fill" {
   input = """
     canvas 4 5
     devices phone
@@ -658,11 +578,10 @@ test "an undo takes back a fill that leaked, and undoing an outline doesn't spre
 
     Tick 0: the replicas agree. Packets: 0 sent, 0 lost, 0 duplicated. Crashes: 0.
     """
-  with_tool(() => expect_report(input, [printed]))
+  expect_report(input, [printed])
 }
 
-test "plain redos go back through the undos, after a restart and a fill that makes no edit"
-    with scenarios {
+test "plain redos go back through the undos, after a restart and a fill that makes no edit" {
   input = """
     canvas 2 3
     devices phone
@@ -707,11 +626,10 @@ test "plain redos go back through the undos, after a restart and a fill that mak
 
     Tick 0: the replicas agree. Packets: 0 sent, 0 lost, 0 duplicated. Crashes: 1.
     """
-  with_tool(() => expect_report(input, [printed]))
+  expect_report(input, [printed])
 }
 
-test "a redo doesn't cover later work, and another device's edit doesn't prevent it"
-    with scenarios {
+test "a redo doesn't cover later work, and another device's edit doesn't prevent it" {
   input = """
     canvas 1 4
     devices phone tablet
@@ -749,10 +667,10 @@ test "a redo doesn't cover later work, and another device's edit doesn't prevent
 
     Tick 9: the replicas agree. Packets: 26 sent, 0 lost, 0 duplicated. Crashes: 0.
     """
-  with_tool(() => expect_report(input, [printed]))
+  expect_report(input, [printed])
 }
 
-test "the highest ranked of competing undos and redos decides" with scenarios {
+test "the highest ranked of competing undos and redos decides" {
   input = """
     canvas 1 3
     devices phone tablet
@@ -781,11 +699,10 @@ test "the highest ranked of competing undos and redos decides" with scenarios {
 
     Tick 5: the replicas agree. Packets: 16 sent, 0 lost, 0 duplicated. Crashes: 0.
     """
-  with_tool(() => expect_report(input, [printed]))
+  expect_report(input, [printed])
 }
 
-test "undoing a turn shows nothing while a later one stands, and a frame falls back"
-    with scenarios {
+test "undoing a turn shows nothing while a later one stands, and a frame falls back" {
   input = """
     canvas 2 3
     devices phone tablet
@@ -825,40 +742,34 @@ test "undoing a turn shows nothing while a later one stands, and a frame falls b
 
     Tick 9: the replicas agree. Packets: 30 sent, 0 lost, 0 duplicated. Crashes: 0.
     """
-  with_tool(() => expect_report(input, [printed]))
+  expect_report(input, [printed])
 }
 
-test "a device agrees with one that never got its undone edit, and drawing ends its redos"
-    with scenarios {
+test "a device agrees with one that never got its undone edit, and drawing ends its redos" {
   input = "canvas 1 2\ndevices phone tablet\nfaults\n"
     + "phone paint 1,1\nphone undo\nshow\nphone paint 1,2\nphone redo\nshow\n"
-  with_tool(() => {
-    expect run_command("run -", input: input) == CommandResult {
-      exit_code: 1,
-      stdout: "phone: 1 row, 2 columns, 2 edits\n    0 0\n0 | . .\n\n"
-        + "tablet: 1 row, 2 columns, 0 edits\n    0 0\n0 | . .\n\n"
-        + "Tick 0: the replicas agree. Packets: 0 sent, 0 lost, 0 duplicated. Crashes: 0.\n\n",
-      stderr: "canvas: line 8: can't redo: there's no edit to pick\n",
-    }
-  })
+  expect play(input) == refusal(
+    8,
+    "can't redo: there's no edit to pick",
+    after: "phone: 1 row, 2 columns, 2 edits\n    0 0\n0 | . .\n\n"
+      + "tablet: 1 row, 2 columns, 0 edits\n    0 0\n0 | . .\n\n"
+      + "Tick 0: the replicas agree. Packets: 0 sent, 0 lost, 0 duplicated. Crashes: 0.\n\n",
+  )
 }
 
-test "a plain redo picks an edit that was redone, if another device has undone it again"
-    with scenarios {
-  with_tool(() => {
-    expect merged("1 2", [
-      "phone paint 1,1",
-      "phone undo",
-      "phone redo",
-      "sync",
-      "tablet undo phone 1",
-      "sync",
-      "phone redo",
-    ]) == ["#."]
-  })
+test "a plain redo picks an edit that was redone, if another device has undone it again" {
+  expect merged("1 2", [
+    "phone paint 1,1",
+    "phone undo",
+    "phone redo",
+    "sync",
+    "tablet undo phone 1",
+    "sync",
+    "phone redo",
+  ]) == ["#."]
 }
 
-test "an edit that another device undid again is listed as undone until that redo" with scenarios {
+test "an edit that another device undid again is listed as undone until that redo" {
   input = """
     canvas 1 2
     devices phone tablet
@@ -887,62 +798,54 @@ test "an edit that another device undid again is listed as undone until that red
 
     Tick 7: the replicas agree. Packets: 20 sent, 0 lost, 0 duplicated. Crashes: 0.
     """
-  with_tool(() => expect_report(input, [printed]))
+  expect_report(input, [printed])
 }
 
-test "a fit trims the blank margins" with scenarios {
+test "a fit trims the blank margins" {
   input = "canvas 6 7\ndevices phone\nfaults\nphone paint 2,3:2,5 3,4 4,4:4,5\nphone fit\n"
-  with_tool(() => expect_report(input, [
+  expect_report(input, [
     "phone: 3 rows, 3 columns, 2 edits\n        1\n    1 3 1\n3 | # # #\n1 | . # .\n2 | . # #\n",
     "Tick 0: the replicas agree. Packets: 0 sent, 0 lost, 0 duplicated. Crashes: 0.",
-  ]))
+  ])
 }
 
-test "play stops at a fit with no filled cell" with scenarios {
+test "play stops at a fit with no filled cell" {
   input = "canvas 2 2\ndevices phone\nfaults\n"
     + "phone paint 1,1\nphone erase 1,1\nshow\nphone fit\nshow\n"
-  with_tool(() => {
-    expect run_command("run -", input: input) == CommandResult {
-      exit_code: 1,
-      stdout: "phone: 2 rows, 2 columns, 2 edits\n    0 0\n0 | . .\n0 | . .\n\n"
-        + "Tick 0: the replicas agree. Packets: 0 sent, 0 lost, 0 duplicated. Crashes: 0.\n\n",
-      stderr: "canvas: line 7: can't fit: this device has no filled cell\n",
-    }
-  })
+  expect play(input) == refusal(
+    7,
+    "can't fit: this device has no filled cell",
+    after: "phone: 2 rows, 2 columns, 2 edits\n    0 0\n0 | . .\n0 | . .\n\n"
+      + "Tick 0: the replicas agree. Packets: 0 sent, 0 lost, 0 duplicated. Crashes: 0.\n\n",
+  )
 }
 
-test "play stops at a fit of over a million cells" with scenarios {
+test "play stops at a fit of over a million cells" {
   input = "canvas 1 1\ndevices a b\n"
     + "a paint 1,1\nb crop 1001,1000\nb paint 1,1\na history\nsync\na fit\nshow\n"
-  with_tool(() => {
-    expect run_command("run -", input: input) == CommandResult {
-      exit_code: 1,
-      stdout: "a's history:\n  a's edit 1 painted 1,1\n\n",
-      stderr: "canvas: line 8: can't fit: a picture may show at most a million cells\n",
-    }
-  })
+  expect play(input) == refusal(
+    8,
+    "can't fit: a picture may show at most a million cells",
+    after: "a's history:\n  a's edit 1 painted 1,1\n\n",
+  )
 }
 
-test "a crashed device refuses a fit" with scenarios {
+test "a crashed device refuses a fit" {
   input = "canvas 2 2\ndevices phone\nfaults\n"
     + "phone paint 1,1\nphone crash\nphone history\nphone fit\n"
-  with_tool(() => {
-    expect run_command("run -", input: input) == CommandResult {
-      exit_code: 1,
-      stdout: "phone's history:\n  phone's edit 1 painted 1,1\n\n",
-      stderr: "canvas: line 7: that device has crashed, so restart it first\n",
-    }
-  })
+  expect play(input) == refusal(
+    7,
+    "that device has crashed, so restart it first",
+    after: "phone's history:\n  phone's edit 1 painted 1,1\n\n",
+  )
 }
 
-test "a device may be named fit" with scenarios {
-  with_tool(() => {
-    expect run_command("run -", input: "canvas 2 2\ndevices fit\nfit paint 1,1\nfit fit").stdout
-      .starts_with("fit: 1 row, 1 column, 2 edits\n")
-  })
+test "a device may be named fit" {
+  expect play("canvas 2 2\ndevices fit\nfit paint 1,1\nfit fit").stdout
+    .starts_with("fit: 1 row, 1 column, 2 edits\n")
 }
 
-test "a fit brings back offline paint, and shrinks one side as it grows the other" with scenarios {
+test "a fit brings back offline paint, and shrinks one side as it grows the other" {
   input = """
     canvas 4 5
     devices phone tablet
@@ -1002,10 +905,10 @@ test "a fit brings back offline paint, and shrinks one side as it grows the othe
 
     Tick 7: the replicas agree. Packets: 22 sent, 0 lost, 0 duplicated. Crashes: 0.
     """
-  with_tool(() => expect_report(input, [printed]))
+  expect_report(input, [printed])
 }
 
-test "a fit leaves out erased cells and undone paint" with scenarios {
+test "a fit leaves out erased cells and undone paint" {
   input = """
     canvas 4 4
     devices phone
@@ -1028,10 +931,10 @@ test "a fit leaves out erased cells and undone paint" with scenarios {
 
     Tick 0: the replicas agree. Packets: 0 sent, 0 lost, 0 duplicated. Crashes: 0.
     """
-  with_tool(() => expect_report(input, [printed]))
+  expect_report(input, [printed])
 }
 
-test "an offline fit competes as a crop, and later paint or undos don't move it" with scenarios {
+test "an offline fit competes as a crop, and later paint or undos don't move it" {
   input = """
     canvas 3 4
     devices phone tablet
@@ -1077,11 +980,10 @@ test "an offline fit competes as a crop, and later paint or undos don't move it"
 
     Tick 5: the replicas agree. Packets: 16 sent, 0 lost, 0 duplicated. Crashes: 0.
     """
-  with_tool(() => expect_report(input, [printed]))
+  expect_report(input, [printed])
 }
 
-test "a fit to the same frame is an edit, and can be undone and redone after a crash"
-    with scenarios {
+test "a fit to the same frame is an edit, and can be undone and redone after a crash" {
   input = """
     canvas 3 3
     devices phone
@@ -1121,10 +1023,10 @@ test "a fit to the same frame is an edit, and can be undone and redone after a c
 
     Tick 0: the replicas agree. Packets: 0 sent, 0 lost, 0 duplicated. Crashes: 1.
     """
-  with_tool(() => expect_report(input, [printed]))
+  expect_report(input, [printed])
 }
 
-test "a covered stroke that was redone many times is uncovered, and undone, once" with scenarios {
+test "a covered stroke that was redone many times is uncovered, and undone, once" {
   input = """
     canvas 2 3
     devices a b
@@ -1187,10 +1089,10 @@ test "a covered stroke that was redone many times is uncovered, and undone, once
 
     Tick 5: the replicas agree. Packets: 14 sent, 0 lost, 0 duplicated. Crashes: 0.
     """
-  with_tool(() => expect_report(input, [printed]))
+  expect_report(input, [printed])
 }
 
-test "blocks that repeat or overlap make one stroke over their cells" with scenarios {
+test "blocks that repeat or overlap make one stroke over their cells" {
   input = """
     canvas 3 3
     devices a b
@@ -1224,5 +1126,5 @@ test "blocks that repeat or overlap make one stroke over their cells" with scena
 
     Tick 3: the replicas agree. Packets: 8 sent, 0 lost, 0 duplicated. Crashes: 0.
     """
-  with_tool(() => expect_report(input, [printed]))
+  expect_report(input, [printed])
 }
