@@ -1,9 +1,10 @@
-// These tests run the real main on a simulated machine.
+// Runs the real main on a simulated machine. The tests in scenes/, which has a file for each
+// subject, use these helpers too.
 import server/scenarios { CommandResult, run_command }
 
 with scenarios
 
-fn run_tool(arguments: Str, input: [u8] = [], files: [(Str, [u8])] = []) -> CommandResult {
+pub fn run_tool(arguments: Str, input: [u8] = [], files: [(Str, [u8])] = []) -> CommandResult {
   var ended = CommandResult {}
   scenarios.run(main, autostart: false, files: files, () => {
     ended = run_command(arguments, input)
@@ -12,24 +13,24 @@ fn run_tool(arguments: Str, input: [u8] = [], files: [(Str, [u8])] = []) -> Comm
   ended
 }
 
-fn play(input: [u8]) -> CommandResult { run_tool("run -", input) }
+pub fn play(input: [u8]) -> CommandResult { run_tool("run -", input) }
 
-fn play_file(contents: [u8]) -> CommandResult {
+pub fn play_file(contents: [u8]) -> CommandResult {
   run_tool("run script", files: [("script", contents)])
 }
 
 // How the tool ends at a mistake or a refused step, after what earlier steps printed.
-fn refusal(line_number: Int, reason: Str, after: Str = "") -> CommandResult {
+pub fn refusal(line_number: Int, reason: Str, after: Str = "") -> CommandResult {
   CommandResult { exit_code: 1, stdout: after, stderr: "canvas: line {line_number}: {reason}\n" }
 }
 
-fn expect_report(input: Str, lines: [Str]) {
+pub fn expect_report(input: Str, lines: [Str]) {
   expect play(input) == CommandResult { exit_code: 0, stdout: lines.join("\n") + "\n" }
 }
 
 // Plays some steps while two devices are apart, syncs them, and returns what both then show,
 // without the heading and the column clues.
-fn merged(canvas: Str, steps: [Str]) -> List<Text> {
+pub fn merged(canvas: Str, steps: [Str]) -> List<Text> {
   printed = play("canvas {canvas}\ndevices phone tablet\n{steps.join("\n")}\nsync").stdout
   expect printed.contains("the replicas agree")
   printed.cut_text("\n\n").0.lines().filter_map(line => {
@@ -60,97 +61,6 @@ test "the README's example" {
     """
   printed = run_tool("run - --seed {each(1..5)}", input: perahu.utf8_lossy()).stdout
   expect printed.cut_text("Tick").0 == "phone: {boat}\n\ntablet: {boat}\n\n"
-}
-
-test "an offline stroke follows the other device's rotation" {
-  expect merged("2 3", ["phone paint 1,1:1,2", "tablet rotate right"]) == [".#", ".#", ".."]
-}
-
-test "a fill doesn't pour through a wall that was erased elsewhere" {
-  (filler, eraser) = each(("phone", "tablet"), ("tablet", "phone"))
-  apart = "{eraser} erase 1,3\n{filler} fill 1,1"
-  expect merged("1 5", ["phone paint 1,3", "sync", apart]) == ["##..."]
-}
-
-test "a fill doesn't spread into cells that were added elsewhere" {
-  expect merged("1 2", ["phone resize 2 3", "tablet fill 1,1"]) == ["##.", "..."]
-}
-
-test "clearing a shape spares the part of it that's cropped away" {
-  expect merged("1 4", [
-    "phone fill 1,1", "phone crop 1,2:1,3", "phone clear 1,1", "phone crop 1,0:1,3",
-  ]) == ["#..#"]
-}
-
-test "a clear on a blank spot spares a drawing that was made offline" {
-  input = "canvas 3 3\ndevices phone tablet\nfaults\n"
-    + "phone offline\nphone paint 1,1:3,3\ntablet clear 1,1\nphone online\nsync\n"
-  shown = "3 rows, 3 columns, 1 edit\n    3 3 3\n3 | # # #\n3 | # # #\n3 | # # #\n"
-  expect_report(input, [
-    "phone: {shown}",
-    "tablet: {shown}",
-    "Tick 3: the replicas agree. Packets: 8 sent, 0 lost, 0 duplicated. Crashes: 0.",
-  ])
-}
-
-test "a fill on a filled spot doesn't bring back what was erased offline" {
-  input = "canvas 2 3\ndevices phone tablet\nfaults\nphone paint 1,1:2,3\nsync\n"
-    + "phone offline\nphone erase 1,2\ntablet rotate right\ntablet fill 1,1\nphone online\nsync\n"
-  shown = "3 rows, 2 columns, 3 edits\n      1\n    3 1\n2 | # #\n1 | # .\n2 | # #\n"
-  expect_report(input, [
-    "phone: {shown}",
-    "tablet: {shown}",
-    "Tick 5: the replicas agree. Packets: 16 sent, 0 lost, 0 duplicated. Crashes: 0.",
-  ])
-}
-
-test "a fill or a clear that changes nothing takes no number and holds no cell" {
-  input = "canvas 2 3\ndevices phone\nfaults\n"
-    + "phone paint 1,1:1,2\nphone fill 1,1\nphone clear 2,3\nphone paint 1,3\nphone crop 2,1:2,3\n"
-  expect_report(input, [
-    "phone: 1 row, 3 columns, 3 edits\n    0 0 0\n0 | . . .",
-    "Outside the crop:\n  phone's edit 1 painted 0,1:0,2\n  phone's edit 2 painted 0,3\n",
-    "Tick 0: the replicas agree. Packets: 0 sent, 0 lost, 0 duplicated. Crashes: 0.",
-  ])
-}
-
-test "an erasure of a blank cell, and a clear of a filled one, still compete" {
-  input = "canvas 2 3\ndevices phone tablet\nfaults\nphone paint 2,1\nsync\nphone offline\n"
-    + "phone paint 1,1:2,3\ntablet erase 1,2\ntablet clear 2,1\nphone online\nsync\n"
-  shown = "2 rows, 3 columns, 4 edits\n      1 1 2\n1 1 | # . #\n  2 | . # #\n"
-  expect_report(input, [
-    "phone: {shown}",
-    "tablet: {shown}",
-    "Tick 5: the replicas agree. Packets: 16 sent, 0 lost, 0 duplicated. Crashes: 0.",
-  ])
-}
-
-test "a clear on an erased spot doesn't help its device win a later conflict" {
-  expect merged("1 2", [
-    "phone erase 1,1", "sync", "phone clear 1,1", "phone erase 1,2", "tablet paint 1,2",
-  ]) == [".#"]
-}
-
-test "a fill or a clear that would change nothing can still be refused" {
-  outside = "that's outside the picture that this device shows"
-  crashed = "that device has crashed, so restart it first"
-  (steps, reason) = each(
-    ("a crop 1,2\na fill 1,0", outside),
-    ("a crop 1,1\na clear 1,2", outside),
-    ("a crash\na fill 1,1", crashed),
-    ("a crash\na clear 1,2", crashed),
-  )
-  expect play("canvas 1 2\ndevices a\na paint 1,1\n{steps}") == refusal(5, reason)
-}
-
-test "a stroke that another device cropped out is listed, and comes back" {
-  apart = "phone paint 1,2:1,4\ntablet resize 1 2"
-  expect merged("1 4", [apart]) == [".#", "phone's edit 1 painted 1,3:1,4"]
-  expect merged("1 4", [apart, "sync", "tablet resize 1 4"]) == [".###"]
-}
-
-test "the same rotation on both devices turns the picture once" {
-  expect merged("1 2", ["phone paint 1,1", "phone rotate left", "tablet rotate left"]) == [".", "#"]
 }
 
 test "show prints each device's own state, even if a later step is refused" {
@@ -1088,43 +998,6 @@ test "a covered stroke that was redone many times is uncovered, and undone, once
     3 | # # #
 
     Tick 5: the replicas agree. Packets: 14 sent, 0 lost, 0 duplicated. Crashes: 0.
-    """
-  expect_report(input, [printed])
-}
-
-test "blocks that repeat or overlap make one stroke over their cells" {
-  input = """
-    canvas 3 3
-    devices a b
-    faults
-    a paint 1,1:2,2 2,2:1,1 2,2:3,3 2,2 1,1:2,2
-    a erase 2,1:2,3 2,2 2,3:2,1
-    a crop 2,1:3,3
-    a undo a 2
-    sync
-    b history
-    """
-  printed = """
-    b's history:
-      a's edit 1 painted 0,1:0,2 1,1:1,3 2,2:2,3
-      a's edit 2 erased 1,1:1,3 (undone)
-      a's edit 3 framed 1,1:2,3
-
-    a: 2 rows, 3 columns, 4 edits
-        1 2 2
-    3 | # # #
-    2 | . # #
-    Outside the crop:
-      a's edit 1 painted 0,1:0,2
-
-    b: 2 rows, 3 columns, 4 edits
-        1 2 2
-    3 | # # #
-    2 | . # #
-    Outside the crop:
-      a's edit 1 painted 0,1:0,2
-
-    Tick 3: the replicas agree. Packets: 8 sent, 0 lost, 0 duplicated. Crashes: 0.
     """
   expect_report(input, [printed])
 }
