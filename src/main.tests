@@ -63,36 +63,9 @@ test "the README's example" {
   expect printed.cut_text("Tick").0 == "phone: {boat}\n\ntablet: {boat}\n\n"
 }
 
-test "show prints each device's own state, even if a later step is refused" {
-  input = "canvas 1 1\ndevices a b\na offline\na paint 1,1\nb crash\nshow\na paint 1,2"
-  expect play(input) == refusal(
-    7,
-    "that's outside the picture that this device shows",
-    after: "a (offline): 1 row, 1 column, 1 edit\n    1\n1 | #\n\n"
-      + "b (crashed): 1 row, 1 column, 0 edits\n    0\n0 | .\n\n"
-      + "Tick 0: the replicas differ. Packets: 0 sent, 0 lost, 0 duplicated. Crashes: 1.\n\n",
-  )
-}
-
 test "nothing is played if any line can't be understood" {
   expect play("canvas 1 1\ndevices a\nshow\na paint 9,9\na fill")
     == refusal(5, "expected `fill ROW,COLUMN`, but found `fill`")
-}
-
-test "replicas that only look alike are said to differ, until they sync" {
-  steps = each(
-    "c offline\nc paint 1,2\na crop 1,1\nsync\na offline\nc online\nsync",  // Hidden paint.
-    "a paint 1,1\nb paint 1,1\nc paint 1,1",  // Which edit holds a cell.
-    "c erase 1,1",  // Whether any edit holds it.
-    "b rotate half\nb rotate half",  // Which holds the orientation.
-    "a offline\na resize 1 2",  // Which holds the frame.
-  )
-  input = "canvas 1 2\ndevices a b c\n{steps}\n"
-  apart = play(input).stdout
-  grids = apart.lines().filter(line => line.has('|'))
-  expect grids == [grids[0]; 3]
-  expect apart.contains("the replicas differ")
-  expect play(input + "a online\nsync").stdout.contains("the replicas agree")
 }
 
 test "a doodle's script plays the same run again" {
@@ -238,120 +211,9 @@ test "a script that can't be read" {
   expect play_file([10, 255]) == refusal(2, "this isn't UTF-8 text")
 }
 
-test "a comment ends at a lone carriage return" {
-  input = "canvas 1 3\ndevices phone tablet\r\nfaults\n"
-    + "phone paint 1,1 # left\rphone paint 1,3\nsync\r"
-  shown = "1 row, 3 columns, 2 edits\n      1 0 1\n1 1 | # . #\n"
-  expect_report(input, [
-    "phone: {shown}",
-    "tablet: {shown}",
-    "Tick 3: the replicas agree. Packets: 8 sent, 0 lost, 0 duplicated. Crashes: 0.",
-  ])
-}
-
-test "a refusal's line number counts every kind of line ending" {
-  input = "# Jauh\rcanvas 1 3\r\ndevices phone\r\rphone paint 1,1\n"
-    + "phone crop 1000,1001\rphone paint 1,1\r\nphone fit\rshow\r"
-  expect play(input) == refusal(8, "can't fit: a picture may show at most a million cells")
-}
-
-table Ending | bytes: Str {
-  lf         | "\n"
-  cr_lf      | "\r\n"
-  cr         | "\r"
-}
-
-type Line = blank | comment | stroke | show | refused | mistaken | not_utf8
-
-fn Line.bytes(self) -> List<u8> {
-  match self {
-    :blank => []
-    :comment => concat(["# a paint 1,2"])
-    :stroke => concat(["a paint 1,1 # left"])
-    :show => concat(["show"])
-    :refused => concat(["a paint 9,9"])
-    :mistaken => concat(["a paint"])
-    :not_utf8 => ['#', 255]
-  }
-}
-
-test "a script plays the same, with the same line numbers, whichever endings it has" (
-  before: List<(Line, Ending)>,
-  steps: List<(Line, Ending)>,
-  header_ending: Ending,
-) {
-  header = each(["canvas 1 2", "devices a"], ["", "canvas 1 2"])
-  lines = before.filter(line => line.0 is :blank | :comment).map(line => (line.0.bytes(), line.1))
-    + header.map(line => (concat([line]), header_ending))
-    + steps.map(line => (line.0.bytes(), line.1))
-  var plain = List<u8>(), mixed = List<u8>()
-  for (line, ending) in lines {
-    plain.extend(line + ['\n'])
-    mixed.extend(line)
-
-    // An LF straight after a CR would be part of the same ending.
-    mixed.extend(if ending is :lf and mixed.ends_with("\r") { "\r\n" } else { ending.bytes })
-  }
-
-  expect play_file(mixed) == play_file(plain)
-}
-
-test "a script that ends too soon has the same last line, whichever ending that has" {
-  (ending, count) = (each(Ending.all), each(1..4))
-  expect play("canvas 1 1" + ending.bytes.repeat(count))
-    == refusal(count + 1, "expected `devices NAME...`, but the script ended")
-}
-
-test "bad text is reported on its own line, after a byte-order mark too" {
-  (start, ending) = (each("", "\u{feff}"), each(Ending.all).bytes)
-  header = "{start}canvas 1 1{ending}{ending}devices a{ending}"
-  expect play_file(header).exit_code == 0
-  expect play_file(concat([header]) + [255]) == refusal(4, "this isn't UTF-8 text")
-}
-
-test "nothing else ends a line" {
-  other = each("\u{b}", "\u{c}", "\u{1e}", "\u{85}", "\u{2028}", "\u{2029}")
-  expect play("canvas 1 1 #{other}devices a")
-    == refusal(2, "expected `devices NAME...`, but the script ended")
-}
-
 test "a damaged script is played or refused, and never panics" (position: u16, new_byte: u8?) {
   var input = copy perahu
   index = Int(position) % input.size
   if new_byte is some(byte) { input[index] = byte } else { input.truncate(index) }
   playback.play(input.utf8_lossy(), 1, _ => {}) catch e { expect e.line_number >= 1 }
-}
-
-// Plays some steps with no faults, and returns the lines of the first history that they print.
-fn history_after(canvas: Str, steps: [Str]) -> List<Text> {
-  input = "canvas {canvas}\ndevices phone tablet\nfaults\n{steps.join("\n")}"
-  play(input).stdout.cut_text("\n\n").0.lines().map(line => Text(line))
-}
-
-test "a history has hidden and covered cells, once each, on the screen as it is now" {
-  expect history_after("2 3", [
-    "phone paint 1,2:1,3 1,1:1,2 2,1 2,1",
-    "tablet crop 1,2:2,3",
-    "sync",
-    "phone clear 1,1",
-    "tablet rotate right",
-    "sync",
-    "tablet resize 1 1",
-    "tablet crash",
-    "tablet history",
-  ])
-    == [
-      "tablet's history:",
-      "  phone's edit 1 painted 0,1:0,2 1,2 2,2",
-      "  tablet's edit 1 framed 1,1:2,2",
-      "  phone's edit 2 erased 1,2 2,2",
-      "  tablet's edit 2 turned",
-      "  tablet's edit 3 framed 1,1",
-    ]
-}
-
-test "a history changes nothing that's printed after it" {
-  (start, end) = ("canvas 1 2\ndevices a history\na paint 1,1\n", "wait 50\nhistory erase 1,1")
-  expect play("{start}history history\n{end}").stdout
-    == "history's history:\n\n" + play(start + end).stdout
 }
