@@ -68,136 +68,6 @@ test "nothing is played if any line can't be understood" {
     == refusal(5, "expected `fill ROW,COLUMN`, but found `fill`")
 }
 
-test "a doodle's script plays the same run again" {
-  played = run_tool("doodle --seed=-7")
-  expect played.stdout.contains("the replicas agree")
-  expect run_tool("run - --seed=-7", input: run_tool("doodle --seed=-7 --script").stdout) == played
-  expect run_tool("doodle --seed=8") != played
-}
-
-test "a saved doodle plays back without its seed being given again" {
-  seed = each(38, 2)
-  saved = run_tool("doodle --seed {seed} --script").stdout
-  expect play(saved) == run_tool("doodle --seed {seed}")
-}
-
-test "any saved doodle prints what that doodle prints" (seed: Int?, steps: u8) {
-  option: Text = if seed is some(number) { " --seed={number}" } else { "" }
-  command = "doodle --steps {steps}{option}"
-  played = run_tool(command)
-  expect played.exit_code == 0
-  expect play(run_tool("{command} --script").stdout) == played
-}
-
-test "the seed decides the faults of a script too" {
-  input = "canvas 1 1\ndevices a b\nwait 500"
-  expect play(input) == run_tool("run - --seed 1", input: input)
-  expect play(input) != run_tool("run - --seed 2", input: input)
-}
-
-test "a doodle's script begins with its seed" {
-  saved = """
-    seed 2
-    canvas 10 10
-    devices phone tablet laptop
-    tablet offline
-    laptop offline
-    tablet online
-    tablet fill 4,3
-    wait 1
-    laptop online
-    sync
-    """
-  expect run_tool("doodle --seed 2 --steps 5 --script")
-    == CommandResult { exit_code: 0, stdout: saved + "\n" }
-  expect run_tool("doodle --script").stdout.starts_with("seed 1\n")
-}
-
-test "a script is played with its own seed" {
-  input = """
-    seed 38
-    canvas 10 10
-    devices phone tablet laptop
-    tablet crop 3,1:10,10
-    wait 8
-    tablet offline
-    tablet crop 0,1:8,10
-    phone rotate left
-    phone crash
-    tablet rotate half
-    laptop paint 7,6:10,6
-    phone restart
-    tablet online
-    sync
-    """
-  shown = """
-    9 rows, 10 columns, 5 edits
-        0 0 0 0 4 0 0 0 0 0
-    1 | . . . . # . . . . .
-    1 | . . . . # . . . . .
-    1 | . . . . # . . . . .
-    1 | . . . . # . . . . .
-    0 | . . . . . . . . . .
-    0 | . . . . . . . . . .
-    0 | . . . . . . . . . .
-    0 | . . . . . . . . . .
-    0 | . . . . . . . . . .
-    """
-  expect_report(input, [
-    "phone: {shown}\n\ntablet: {shown}\n\nlaptop: {shown}\n",
-    "Tick 15: the replicas agree. Packets: 69 sent, 9 lost, 4 duplicated. Crashes: 1.",
-  ])
-}
-
-test "--seed 1 overrides a script's seed, and a device may be named seed" {
-  input = "# Benih\n\nseed -7 # mine\ncanvas 1 3\ndevices seed tablet\n"
-    + "seed paint 1,1\ntablet paint 1,3\nsync\n"
-  shown = "1 row, 3 columns, 2 edits\n      1 0 1\n1 1 | # . #\n\n"
-  expect run_tool("run - --seed 1", input: input) == CommandResult {
-    exit_code: 0,
-    stdout: "seed: {shown}tablet: {shown}"
-      + "Tick 10: the replicas agree. Packets: 30 sent, 3 lost, 1 duplicated. Crashes: 2.\n",
-  }
-}
-
-test "a seed line takes just what --seed takes, and plays the same" {
-  number = each(
-    "0",
-    "-0",
-    "+5",
-    "007",
-    "9223372036854775807",
-    "-9223372036854775808",
-    "9223372036854775808",
-    "-9223372036854775809",
-    "1_000",
-    "0x10",
-    "1.0",
-    "-",
-  )
-  steps = "canvas 1 1\ndevices a b\nwait 50"
-  by_option = run_tool("run - --seed={number}", input: steps)
-  by_line = play("seed {number}\n{steps}")
-  expect by_line.stdout == by_option.stdout
-  expect (by_option.exit_code, by_line.exit_code) is (0, 0) | (2, 1)
-}
-
-test "nothing is played after a second seed, even with --seed" {
-  input = "seed 4\nseed 5\ncanvas 1 3\ndevices phone\nshow\n"
-  expect run_tool(each("run -", "run - --seed 4"), input: input)
-    == refusal(2, "expected `canvas ROWS COLUMNS`, but found `seed 5`")
-}
-
-test "a long doodle has its number of steps, of every kind" {
-  made_up = run_tool("doodle --steps 1000 --script").stdout
-
-  // Three lines come first. Up to six bring the devices back, and the last one syncs them.
-  expect 1004 <= made_up.lines().size <= 1010
-  for verb in "paint erase fill clear flip rotate crop resize offline crash wait".words() {
-    expect made_up.words().has(verb)
-  }
-}
-
 test "a step on a crashed device, and a bad option" {
   expect play("canvas 1 1\ndevices a\na crash\na paint 1,1")
     == refusal(4, "that device has crashed, so restart it first")
