@@ -68,12 +68,12 @@ test "nothing is played if any line can't be understood" {
     == refusal(5, "expected `fill ROW,COLUMN`, but found `fill`")
 }
 
-test "a step on a crashed device, and a bad option" {
+test "a step on a crashed device is refused" {
   expect play("canvas 1 1\ndevices a\na crash\na paint 1,1")
     == refusal(4, "that device has crashed, so restart it first")
-
-  expect run_tool("doodle --steps many").exit_code == 2
 }
+
+test "a bad option exits with 2" { expect run_tool("doodle --steps many").exit_code == 2 }
 
 test "a script that can't be read" {
   expect run_tool("run x")

@@ -32,23 +32,22 @@ test "a long doodle has its number of steps, of every kind" {
   }
 }
 
-test "a doodle's script plays the same run again" {
+test "a doodle ends in agreement, and another seed makes another" {
   played = run_tool("doodle --seed=-7")
   expect played.stdout.contains("the replicas agree")
-  expect run_tool("run - --seed=-7", input: run_tool("doodle --seed=-7 --script").stdout) == played
   expect run_tool("doodle --seed=8") != played
 }
 
-test "a saved doodle plays back without its seed being given again" {
-  seed = each(38, 2)
-  saved = run_tool("doodle --seed {seed} --script").stdout
-  expect play(saved) == run_tool("doodle --seed {seed}")
+// The saved script prints what the doodle prints, whether or not its seed is given again.
+fn plays_back(doodle: Str, seed: Int?) -> Bool {
+  option: Text = if seed is some(number) { " --seed={number}" } else { "" }
+  (played, saved) = (run_tool("{doodle}{option}"), run_tool("{doodle}{option} --script").stdout)
+  played.exit_code == 0 and play(saved) == played and run_tool("run -{option}", saved) == played
 }
 
-test "any saved doodle prints what that doodle prints" (seed: Int?, steps: u8) {
-  option: Text = if seed is some(number) { " --seed={number}" } else { "" }
-  command = "doodle --steps {steps}{option}"
-  played = run_tool(command)
-  expect played.exit_code == 0
-  expect play(run_tool("{command} --script").stdout) == played
+test "any saved doodle plays back" (seed: Int?, steps: u8) {
+  expect plays_back("doodle --steps {steps}", seed)
 }
+
+// Seeds 38 and 2 once played back differently.
+expect plays_back("doodle", each(38, 2, -7))
