@@ -1,4 +1,4 @@
-import ./sketches { edit_at, sketch }
+import ./sketches { corner, edit_at, sketch }
 
 test "a fill doesn't leak through a diagonal line" {
   middle = Cell { x: 2, y: 2 }
@@ -13,7 +13,6 @@ test "a fill follows a winding shape, of either ink" {
 
 test "a fill takes no path through hidden cells" {
   var wall = sketch([".#.", "..."])
-  corner = Cell { x: 1, y: 1 }
   expect region(wall, corner).size == 5
   wall.apply(edit_at(2, :reframe(Frame.of_size(1, 3))))
   expect region(wall, corner) == [corner]

@@ -1,9 +1,6 @@
-import ./edits { Ink, Revision }
-import ./geometry { Cell }
+import ./edits { Revision }
+import ./sketches { corner, dab }
 
-const corner = Cell { x: 1, y: 1 }
-
-fn dab(ink: Ink) -> Change { :stroke(ink, Frozen.of([corner])) }
 fn empty() -> Replica { Replica(0, Frame.of_size(2, 2)) }
 
 test "a duplicate is ignored, and an edit that comes too soon is asked for again" {

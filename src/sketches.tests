@@ -1,12 +1,18 @@
-// Lets tests write a picture as rows of text, with # for a filled cell.
-import ./edits { Change, Edit, Stamp }
+// Short ways for tests to write edits and pictures.
+import ./edits { Change, DeviceId, Edit, Ink, Stamp }
 import ./geometry { Cell, Frame }
 import ./picture { Picture }
 
-pub fn edit_at(time: Size, change: Change) -> Edit {
-  Edit { stamp: Stamp { time, author: 0, number: time }, change }
+pub const corner = Cell { x: 1, y: 1 }
+
+// A stroke on just the top left corner.
+pub fn dab(ink: Ink) -> Change { :stroke(ink, Frozen.of([corner])) }
+
+pub fn edit_at(time: Size, change: Change, author: DeviceId = 0) -> Edit {
+  Edit { stamp: Stamp { time, author, number: time }, change }
 }
 
+// Each row is a line of text, with # for a filled cell.
 pub fn sketch(rows: [Str]) -> Picture {
   var cells = List<Cell>()
   for y, row in rows {

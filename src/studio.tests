@@ -7,7 +7,7 @@ fn three_devices(seed: Int) -> Studio {
   Studio(["phone", "tablet", "laptop"], Frame.of_size(3, 8), seed)
 }
 
-fn dab(spot: Spot) -> Event { :perform(:draw(:filled, [Block { from: spot, to: spot }])) }
+fn paint(spot: Spot) -> Event { :perform(:draw(:filled, [Block { from: spot, to: spot }])) }
 
 fn Studio.saved_counts(self) -> List<Int> { @devices.map(device => Int(device.node.disk().size)) }
 
@@ -15,7 +15,7 @@ test "devices that all paint at once in a storm lose nothing" {
   var studio = three_devices(each(0..20))
   studio.run(:set_faults(Faults { loss: 60, duplicate: 40, delay: 9, crash: 40 }))
   for column in 1..=8 {
-    for id in 0..3 { studio.run(:on(id, dab(Spot { row: id + 1, column }))) }
+    for id in 0..3 { studio.run(:on(id, paint(Spot { row: id + 1, column }))) }
     studio.run(:wait(5))
   }
 
@@ -28,7 +28,7 @@ test "devices that all paint at once in a storm lose nothing" {
 // Each device has made an edit and asked a peer, whose answer brings one more in the next tick.
 fn awaiting_answers(seed: Int) -> Studio {
   var studio = three_devices(seed)
-  for id in 0..3 { studio.run(:on(id, dab(Spot { row: 1, column: 1 }))) }
+  for id in 0..3 { studio.run(:on(id, paint(Spot { row: 1, column: 1 }))) }
   studio.run(:set_faults(calm))
   studio.run(:wait(2))
   studio
@@ -58,7 +58,7 @@ test "running devices crash at the rate that was set, even offline" {
 test "a device that's cut off neither sends nor receives, and catches up later" {
   (leave, come_back) = each((Event.go_offline, Event.go_online), (Event.crash, Event.restart))
   var studio = three_devices(1)
-  for id in 0..3 { studio.run(:on(id, dab(Spot { row: 1, column: 1 }))) }
+  for id in 0..3 { studio.run(:on(id, paint(Spot { row: 1, column: 1 }))) }
   studio.run(:on(2, leave))
   studio.run(:wait(100))
   studio.run(:sync)
@@ -88,7 +88,7 @@ test "restarting a device and reconnecting it are separate steps" {
 
 test "a sync ends at once if no two devices are connected" {
   var studio = three_devices(1)
-  studio.run(:on(2, dab(Spot { row: 1, column: 1 })))
+  studio.run(:on(2, paint(Spot { row: 1, column: 1 })))
   for id in 0..each(2, 3) { studio.run(:on(id, :go_offline)) }
   studio.run(:sync)
   expect studio.network.now == 0 and studio.saved_counts() == [0, 0, 1]
@@ -103,7 +103,7 @@ test "any two of many devices can sync in a storm while the rest are away" {
     if not pair.has(id) { studio.run(:on(id, :go_offline)) }
   }
 
-  for id in pair { studio.run(:on(id, dab(Spot { row: 1, column: 1 }))) }
+  for id in pair { studio.run(:on(id, paint(Spot { row: 1, column: 1 }))) }
   studio.run(:sync)
   expect studio.saved_counts() == List.filled_by(count, id => if pair.has(id) { 2 } else { 0 })
 }
@@ -113,5 +113,5 @@ test "a crashed device does nothing until it's restarted" {
   expect studio.run(:on(0, :restart)) fails Mistake.device_is_running
   studio.run(:on(0, :crash))
   expect studio.run(:on(0, :crash)) fails Mistake.device_is_down
-  expect studio.run(:on(0, dab(Spot { row: 1, column: 1 }))) fails Mistake.device_is_down
+  expect studio.run(:on(0, paint(Spot { row: 1, column: 1 }))) fails Mistake.device_is_down
 }
