@@ -14,6 +14,12 @@ import ./studio { Studio }
 
 data Entry { time: Int, author: Int, number: Int, deed: Deed }
 
+// What the paper says that a step does.
+type Outcome = makes(Deed) | changes_nothing | cannot_revise | cannot_fit
+
+// A line of a script, without its device's name.
+data Move { words: Text, outcome: Outcome }
+
 const names: List<Text> = ["phone", "tablet", "laptop"]
 
 fn oldest_first(diary: [Entry]) -> List<Entry> {
@@ -70,15 +76,20 @@ fn turned(grid: Grid, turn: Turn) -> Grid {
   }
 }
 
-// Returns a random gesture, and what it does to the paper, if anything.
-fn pick_gesture(sheet: Paper, edit rng: random.Rng) -> (Text, Deed?) {
+fn move(words: Str, deed: Deed?, otherwise: Outcome) -> Move {
+  Move { words, outcome: if deed is some(made) { :makes(made) } else { otherwise } }
+}
+
+// Any gesture but a fit.
+fn pick_gesture(diary: [Entry], edit rng: random.Rng) -> Move {
+  sheet = replayed(diary)
   screen = sheet.screen()
   origin = screen_origin(sheet)
   (a, b) = (pick_place(screen, edit rng), pick_place(screen, edit rng))
   (c, d) = (pick_place(sheet.grid, edit rng), pick_place(sheet.grid, edit rng))
   is_filled = rng.below(2) == 1
   turn = Turn.all[rng.below(5)]
-  match rng.below(5) {
+  (words, deed): (Text, Deed?) = match rng.below(5) {
     0 => (
       "{if is_filled { "paint" } else { "erase" }} {spot(a)}:{spot(b)}",
       :color(rectangle(screen, a, b), is_filled),
@@ -95,7 +106,11 @@ fn pick_gesture(sheet: Paper, edit rng: random.Rng) -> (Text, Deed?) {
       ("resize {size}", :reveal_only(rectangle(sheet.grid, origin, far)))
     }
   }
+
+  move(words, deed, otherwise: :changes_nothing)
 }
+
+fn fit(diary: [Entry]) -> Move { move("fit", replayed(diary).fit(), otherwise: :cannot_fit) }
 
 fn plain_redo(id: Int, diary: [Entry]) -> Entry? {
   for own in diary.filter(entry => entry.author == id).sorted_by(entry => -entry.number) {
@@ -107,21 +122,22 @@ fn plain_redo(id: Int, diary: [Entry]) -> Entry? {
   none
 }
 
-// Returns a random undo or redo, and its edit, or none if it should be refused.
-fn pick_revision(id: Int, diary: [Entry], edit rng: random.Rng) -> (Text, Deed?) {
+// An undo or a redo, plain or named.
+fn pick_revision(id: Int, diary: [Entry], edit rng: random.Rng) -> Move {
   is_undo = rng.below(2) == 1
   verb = if is_undo { "undo" } else { "redo" }
   if rng.below(2) == 1 {
     own = standing(diary).filter(entry => entry.author == id)
     picked: Entry? = if is_undo { own.max_by(entry => entry.number) } else { plain_redo(id, diary) }
-    return (verb, picked.map(entry => revision_of(entry, is_undo)))
+    return move(verb, picked.map(entry => revision_of(entry, is_undo)), otherwise: :cannot_revise)
   }
 
   author = rng.below(3)
   number = rng.between(1, diary.count(entry => entry.author == author) + 1)
   candidates = drawings(diary).filter(entry => is_undone(entry, diary) != is_undo)
   named = candidates.first_where(entry => entry.author == author and entry.number == number)
-  ("{verb} {names[author]} {number}", named.map(entry => revision_of(entry, is_undo)))
+  deed = named.map(entry => revision_of(entry, is_undo))
+  move("{verb} {names[author]} {number}", deed, otherwise: :cannot_revise)
 }
 
 fn clues(grid: Grid, filled: [Int]) -> List<List<Int>> {
@@ -261,22 +277,12 @@ fn expect_same_as_paper(studio: Studio, diaries: [List<Entry>]) {
   expect summary?.contains(if agree { "replicas agree" } else { "replicas differ" }) == true
 }
 
-test "every device shows what its sheet of paper would, after every step" {
-  compare_with_paper(each(0..100), 60, revision_percent: 0)
-}
-
-test "so it does with undos and redos, which are refused just when the paper's are" {
-  set_time_limit(120s)
-  compare_with_paper(each(0..60), 120, revision_percent: 70)
-}
-
-test "so it does with fits among them" {
-  set_time_limit(120s)
-  compare_with_paper(each(0..40), 100, revision_percent: 30, fit_percent: 25)
-}
-
 // Devices only go online in pairs, so that the model knows exactly who has heard what.
-fn compare_with_paper(seed: Int, step_count: Size, revision_percent: Int, fit_percent: Int = 0) {
+fn compare_with_paper(
+  seed: Int,
+  step_count: Size,
+  pick: fn(Int, [Entry], edit random.Rng) -> Move,
+) {
   var rng = random.stream(seed, 1), diaries = List.filled(3, List<Entry>())
   var studio = Studio(names, Frame.of_size(3, 4), seed)
   studio.run(:set_faults(Faults { loss: 40, duplicate: 30, delay: 8, crash: 25 }))
@@ -291,33 +297,47 @@ fn compare_with_paper(seed: Int, step_count: Size, revision_percent: Int, fit_pe
       both = diaries[id] + diaries[peer].filter(entry => not diaries[id].has(entry))
       for device in [id, peer] { diaries[device] = both }
     } else {
-      revises = revision_percent > 0 and rng.below(100) < revision_percent
-      fits = not revises and fit_percent > 0 and rng.below(100) < fit_percent
-      (gesture, effect) = if revises {
-        pick_revision(id, diaries[id], edit rng)
-      } else if fits {
-        (Text("fit"), replayed(diaries[id]).fit())
-      } else {
-        pick_gesture(replayed(diaries[id]), edit rng)
-      }
-
-      action = script.parse_action("{names[id]} {gesture}".words().list(), names)
-      if revises and effect is none {
-        expect studio.run(action) fails CannotRevise { .. }
-      } else if fits and effect is none {
-        expect studio.run(action) fails Refusal.nothing_to_fit
-      } else {
-        studio.run(action)
-      }
-
-      latest = diaries[id].map(entry => entry.time).max() else 0
-      number = diaries[id].count(entry => entry.author == id) + 1
-      if effect is some(deed) {
-        diaries[id].push(Entry { time: latest + 1, author: id, number, deed })
-      }
+      next = pick(id, diaries[id], edit rng)
+      play_on_both(next, id, edit studio, edit diaries[id])
     }
 
     expect_same_as_paper(studio, diaries)
     expect report.of_history(studio, id) == printed_history(id, diaries[id], replayed(diaries[id]))
   }
+}
+
+fn play_on_both(next: Move, id: Int, edit studio: Studio, edit diary: List<Entry>) {
+  action = script.parse_action("{names[id]} {next.words}".words().list(), names)
+  match next.outcome {
+    :makes(deed) => {
+      studio.run(action)
+      latest = diary.map(entry => entry.time).max() else 0
+      number = diary.count(entry => entry.author == id) + 1
+      diary.push(Entry { time: latest + 1, author: id, number, deed })
+    }
+    :changes_nothing => studio.run(action)
+    :cannot_revise => { expect studio.run(action) fails CannotRevise { .. } }
+    :cannot_fit => { expect studio.run(action) fails Refusal.nothing_to_fit }
+  }
+}
+
+test "every device shows what its sheet of paper would, after every step" {
+  compare_with_paper(each(0..100), 60, (_, diary, edit rng) => pick_gesture(diary, edit rng))
+}
+
+test "so it does with undos and redos, which are refused just when the paper's are" {
+  set_time_limit(120s)
+  compare_with_paper(each(0..60), 120, (id, diary, edit rng) => {
+    if rng.below(100) < 70 { return pick_revision(id, diary, edit rng) }
+    pick_gesture(diary, edit rng)
+  })
+}
+
+test "so it does with fits among them" {
+  set_time_limit(120s)
+  compare_with_paper(each(0..40), 100, (id, diary, edit rng) => {
+    if rng.below(100) < 30 { return pick_revision(id, diary, edit rng) }
+    if rng.below(100) < 25 { return fit(diary) }
+    pick_gesture(diary, edit rng)
+  })
 }
