@@ -1,14 +1,12 @@
 #!/bin/sh
-# Runs the largest fits, and a long series of them, through the built program. Each takes a second
-# or two, and the limit leaves room for a much slower machine.
+# Runs the largest fits, and a long series of them, through the built program.
 set -eu
-
-repeat() { yes "$2" | head -n "$1" | tr ';' '\n'; }
+. "$(dirname "$0")/helpers.sh"
 
 # Plays the steps on its input, and checks the heading of the last device's report.
 expect_heading() {
   { printf 'canvas %s\ndevices a b\n' "$1"; cat; echo sync; } > script
-  timeout 30 "$PROGRAM" run script > out || { echo "$2: failed or took too long"; exit 1; }
+  expect_quick_agreement "$2" run script
   grep -qx "b: $2" out || { echo "expected $2, but got $(grep '^b: ' out)"; exit 1; }
 }
 

@@ -3,8 +3,7 @@
 # So each kind of step is repeated 100,000 times, on top of 200,000 edits and 90,000 painted cells.
 # That takes about a second, and would take minutes if the step went over either of them.
 set -eu
-
-repeat() { yes "$2" | head -n "$1" | tr ';' '\n'; }
+. "$(dirname "$0")/helpers.sh"
 
 {
   printf 'canvas 300 300\ndevices a b c\na fill 1,1\na resize 2 2\n'
@@ -20,10 +19,6 @@ for faults in 'faults' 'faults loss 20 duplicate 30 delay 3 crash 30'; do
     'a undo;wait 1' 'a undo;a redo;wait 1' 'c undo a 2;c redo a 2;wait 1' \
     'b undo;a paint 2,2;a undo;a crash;a restart;sync'; do
     { cat history; echo "$faults"; repeat 100000 "$step"; echo sync; } > script
-    timeout 30 "$PROGRAM" run script > out || {
-      echo "'$step' after '$faults' failed or took too long"
-      exit 1
-    }
-    grep -q 'the replicas agree' out
+    expect_quick_agreement "'$step' after '$faults'" run script
   done
 done

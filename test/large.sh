@@ -1,6 +1,7 @@
 #!/bin/sh
 # Runs a picture of a million cells, and a long session, through the built program.
 set -eu
+. "$(dirname "$0")/helpers.sh"
 
 "$PROGRAM" run - > out <<'SCRIPT'
 canvas 1000 1000
@@ -27,26 +28,18 @@ grep -qx 'phone: 1 row, 1,000,000 columns, 1 edit' out
 test "$(grep -cx '1 | *#' out)" = 1000000
 grep -qx "  phone's edit 1 painted -998999999,1:-998999999,1000000" out
 
-"$PROGRAM" doodle --steps 10000 > out
-grep -q 'the replicas agree' out
-
-# Each of these takes about a second, and the limit leaves room for a much slower machine.
-expect_quick_agreement() {
-  timeout 30 "$PROGRAM" "$@" > out || { echo "$*: failed or took too long"; exit 1; }
-  grep -q 'the replicas agree' out
-}
-
-expect_quick_agreement doodle --steps 200000
+expect_quick_agreement 'a long doodle' doodle --steps 10000
+expect_quick_agreement 'a very long doodle' doodle --steps 200000
 
 printf 'canvas 1000 1000\ndevices a b c\na fill 1,1\nsync\nwait 50000\n' > idle
-expect_quick_agreement run idle
+expect_quick_agreement 'a long wait' run idle
 
 {
   printf 'canvas 50 50\ndevices a b\nfaults loss 99 crash 99\n'
-  yes 'a paint 1,1:20,20' | head -n 200
+  repeat 200 'a paint 1,1:20,20'
   printf 'b erase 1,1\nsync\n'
 } > storm
-expect_quick_agreement run storm
+expect_quick_agreement 'a storm' run storm
 
 # A stroke's work mustn't grow with the cells that it names again. These name two billion and half a
 # billion, and have a million each.
@@ -57,5 +50,5 @@ expect_quick_agreement run storm
   seq 1000 | sed 's/.*/1,&:1000,1000/' | tr '\n' ' '
   printf '\na undo\nsync\n'
 } > overlaps
-expect_quick_agreement run overlaps
+expect_quick_agreement 'overlapping blocks' run overlaps
 test "$(tr -cd '#' < out | wc -c)" -eq 2000000

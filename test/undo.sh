@@ -1,16 +1,14 @@
 #!/bin/sh
-# Runs long series of undos and redos, and the largest ones, through the built program. Each takes a
-# second or so, and the limit leaves room for a much slower machine.
+# Runs long series of undos and redos, and the largest ones, through the built program.
 set -eu
+. "$(dirname "$0")/helpers.sh"
 
-repeat() { yes "$2" | head -n "$1" | tr ';' '\n'; }
 numbered() { seq 100000 | sed "s/^/$1 /"; }
 
 # Plays the steps on its input, and checks how many cells the three devices then show filled in all.
 expect_filled() {
   { printf 'canvas %s\ndevices a b c\n' "$1"; cat; echo sync; } > script
-  timeout 30 "$PROGRAM" run script > out || { echo "$3: failed or took too long"; exit 1; }
-  grep -q 'the replicas agree' out
+  expect_quick_agreement "$3" run script
   filled=$(tr -cd '#' < out | wc -c)
   test "$filled" -eq "$2" || { echo "$3: expected $2 filled cells, but got $filled"; exit 1; }
 }
