@@ -24,9 +24,12 @@ pub fn refusal(line_number: Int, reason: Str, after: Str = "") -> CommandResult 
   CommandResult { exit_code: 1, stdout: after, stderr: "canvas: line {line_number}: {reason}\n" }
 }
 
-pub fn expect_report(input: Str, lines: [Str]) {
-  expect play(input) == CommandResult { exit_code: 0, stdout: lines.join("\n") + "\n" }
+// How the tool ends once it has played a whole script.
+pub fn report(lines: [Str]) -> CommandResult {
+  CommandResult { exit_code: 0, stdout: lines.join("\n") + "\n" }
 }
+
+pub fn expect_report(input: Str, lines: [Str]) { expect play(input) == report(lines) }
 
 // Plays some steps while two devices are apart, syncs them, and returns what both then show,
 // without the heading and the column clues.
@@ -68,6 +71,13 @@ test "nothing is played if any line can't be understood" {
     == refusal(5, "expected `fill ROW,COLUMN`, but found `fill`")
 }
 
+test "an unknown step is answered with all that a device can do" {
+  verbs = "paint, erase, fill, clear, flip, rotate, crop, resize, fit, undo, redo, history, "
+    + "offline, online, crash or restart"
+  expect play("canvas 2 2\ndevices phone\nshow\nphone mirror\n")
+    == refusal(4, "expected {verbs}, but found `mirror`")
+}
+
 test "a step on a crashed device is refused" {
   expect play("canvas 1 1\ndevices a\na crash\na paint 1,1")
     == refusal(4, "that device has crashed, so restart it first")
@@ -76,8 +86,8 @@ test "a step on a crashed device is refused" {
 test "a bad option exits with 2" { expect run_tool("doodle --steps many").exit_code == 2 }
 
 test "a script that can't be read" {
-  expect run_tool("run x")
-    == CommandResult { exit_code: 2, stderr: "canvas: \"x\": no such file or folder\n" }
+  expect run_tool("run missing.txt")
+    == CommandResult { exit_code: 2, stderr: "canvas: \"missing.txt\": no such file or folder\n" }
   expect play_file([10, 255]) == refusal(2, "this isn't UTF-8 text")
 }
 

@@ -1,6 +1,6 @@
 // What `show` and `history` print.
 import server/scenarios
-import ../main { play, refusal }
+import ../main { expect_report, play, refusal }
 
 with scenarios
 
@@ -63,4 +63,34 @@ test "a history changes nothing that's printed after it" {
   (start, end) = ("canvas 1 2\ndevices a history\na paint 1,1\n", "wait 50\nhistory erase 1,1")
   expect play("{start}history history\n{end}").stdout
     == "history's history:\n\n" + play(start + end).stdout
+}
+
+test "clues of two digits widen every column" {
+  input = """
+    canvas 11 4
+    devices phone
+    faults
+    phone paint 1,1:11,1 1,3 2,4 4,3 5,4
+    phone fill 1,4
+    phone clear 4,3
+    """
+  printed = """
+    phone: 11 rows, 4 columns, 3 edits
+                    2
+          11  0  1  1
+    1 2 |  #  .  #  #
+    1 1 |  #  .  .  #
+      1 |  #  .  .  .
+      1 |  #  .  .  .
+    1 1 |  #  .  .  #
+      1 |  #  .  .  .
+      1 |  #  .  .  .
+      1 |  #  .  .  .
+      1 |  #  .  .  .
+      1 |  #  .  .  .
+      1 |  #  .  .  .
+
+    Tick 0: the replicas agree. Packets: 0 sent, 0 lost, 0 duplicated. Crashes: 0.
+    """
+  expect_report(input, [printed])
 }

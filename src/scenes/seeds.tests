@@ -1,4 +1,4 @@
-// How --seed and a script's `seed` line decide a run.
+// How --seed, a script's `seed` line and its faults decide a run.
 import server/scenarios { CommandResult }
 import ../main { expect_report, play, refusal, run_tool }
 
@@ -83,4 +83,13 @@ test "nothing is played after a second seed, even with --seed" {
   input = "seed 4\nseed 5\ncanvas 1 3\ndevices phone\nshow\n"
   expect run_tool(each("run -", "run - --seed 4"), input: input)
     == refusal(2, "expected `canvas ROWS COLUMNS`, but found `seed 5`")
+}
+
+test "the last number counts if a line names a fault twice" {
+  shown = "1 row, 1 column, 0 edits\n    0\n0 | .\n"
+  expect_report("canvas 1 1\ndevices a b\nfaults loss 99 crash 99 loss 0 crash 0\nwait 5\n", [
+    "a: {shown}",
+    "b: {shown}",
+    "Tick 5: the replicas agree. Packets: 10 sent, 0 lost, 0 duplicated. Crashes: 0.",
+  ])
 }

@@ -33,3 +33,15 @@ test "nothing is played if a resize or a crop asks for over a million cells" {
   input = "canvas 2 2\ndevices phone\nshow\nphone {gesture}\nphone resize 2 2\n"
   expect play(input) == refusal(4, "a picture may show at most a million cells")
 }
+
+test "a crop that isn't known to be too large is refused for its first bad word" {
+  (block, wanted, found) = each(
+    ("1,99999999998:2,99999999999", "the number of a row or a column", "99999999998"),
+    ("99999999999,1", "the number of a row or a column", "99999999999"),
+    ("99999999999,1:1,x", "the number of a row or a column", "99999999999"),
+    ("x,1:2", "the number of a row or a column", "x"),
+    ("1:99999999999,1", "ROW,COLUMN", "1"),
+  )
+  expect play("canvas 2 2\ndevices phone\nshow\nphone crop {block}\n")
+    == refusal(4, "expected {wanted}, but found `{found}`")
+}

@@ -1,6 +1,6 @@
 // Strokes that meet turns, crops and each other.
 import server/scenarios
-import ../main { expect_report, merged }
+import ../main { expect_report, merged, play, play_file, refusal, report }
 
 with scenarios
 
@@ -53,4 +53,70 @@ test "blocks that repeat or overlap make one stroke over their cells" {
     Tick 3: the replicas agree. Packets: 8 sent, 0 lost, 0 duplicated. Crashes: 0.
     """
   expect_report(input, [printed])
+}
+
+test "strokes and turns that were made apart meet only once their devices are back" {
+  input = """
+    canvas 2 3
+    devices ponsel tablet
+    faults
+    ponsel offline
+    ponsel paint 1,1:1,2
+    ponsel rotate half
+    tablet paint 2,3
+    tablet rotate left
+    ponsel crash
+    show
+    ponsel restart
+    sync
+    show
+    ponsel online
+    sync
+    """
+  apart = """
+        0 1 1
+    0 | . . .
+    2 | . # #
+
+    tablet: 3 rows, 2 columns, 2 edits
+        0 1
+    1 | . #
+    0 | . .
+    0 | . .
+
+    Tick 0: the replicas differ. Packets: 0 sent, 0 lost, 0 duplicated. Crashes: 1.
+    """
+  together = """
+    ponsel: 3 rows, 2 columns, 4 edits
+        2 1
+    1 | . #
+    1 | # .
+    1 | # .
+
+    tablet: 3 rows, 2 columns, 4 edits
+        2 1
+    1 | . #
+    1 | # .
+    1 | # .
+
+    Tick 3: the replicas agree. Packets: 10 sent, 0 lost, 0 duplicated. Crashes: 1.
+    """
+  size = "2 rows, 3 columns, 2 edits"
+  expect play_file("\u{feff}{input}\n") == report([
+    "ponsel (crashed): {size}\n{apart}\n",
+    "ponsel (offline): {size}\n{apart}\n",
+    together,
+  ])
+}
+
+test "an erasure is refused whole if one of its blocks reaches outside the crop" {
+  input = "canvas 1 3\ndevices phone\nfaults\n"
+    + "phone paint 1,3\nphone resize 1 2\nshow\nphone erase 1,1 1,2:1,3\nshow\n"
+  expect play(input) == refusal(
+    7,
+    "that's outside the picture that this device shows",
+    after: "phone: 1 row, 2 columns, 2 edits\n    0 0\n0 | . .\n"
+      + "Outside the crop:\n  phone's edit 1 painted 1,3\n\n"
+      + "Tick 0: the replicas agree. Packets: 0 sent, 0 lost, 0 duplicated. Crashes: 0.\n\n",
+  )
 }
