@@ -7,7 +7,8 @@ const canvas = Frame.of_size(1, 3)
 
 // How many entries it keeps for cells and other parts, which is what its memory goes by.
 fn Layers.size(self) -> Int {
-  @piles.map((_, pile) => pile.size).sum() + @dropped.values().sum(positions => positions.size)
+  @piles.map((_, pile) => pile.size).sum()
+    + @gaps.values().sum(gap => if gap is :piles_at(positions) { positions.size } else { 0 })
 }
 
 fn stroke(from: Int, to: Int) -> Change {
