@@ -102,12 +102,15 @@ pub fn Ledger.enter(edit self, log: [Edit], edit picture: Picture, canvas: Frame
   stands = not @verdicts.is_undone(drawn.stamp)
   @picks.set_standing(drawn.stamp, stands)
   prove @picks.has_standing_from(log, @verdicts)
-  if stands {
-    picture.apply(drawn)
-    if not next.is_drawing() { @layers.restore(drawn, proof_only(log)) }
-  } else {
-    withdraw(drawn, log, @verdicts, edit @layers, edit picture, canvas)
+  if not stands {
+    return withdraw(drawn, log, @verdicts, edit @layers, edit picture, canvas)
   }
+
+  picture.apply(drawn)
+
+  // While an edit was undone, piles may have gone without it, so its redo has to fill those gaps. A
+  // new edit has none, and isn't piled until an undo needs it.
+  if next.change is :revise(:redo, _) { @layers.restore(drawn, proof_only(log)) }
 }
 
 // Gives each part that an undone edit holds to the standing edit beneath it.
