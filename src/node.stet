@@ -2,7 +2,7 @@
 //
 // A node keeps asking its peers for what it lacks, and remembers nothing about them. So no message
 // needs an acknowledgment, and whatever the network or a crash loses is simply asked for again.
-import ./edits { DeviceId, Edit, Part, Revision }
+import ./edits { Change, DeviceId, Edit, Revision }
 import ./geometry { Frame }
 import ./gestures { Gesture }
 import ./replica { Replica, Version, leaves_no_gap }
@@ -35,6 +35,14 @@ pub fn Node.new(id: DeviceId, device_count: Size, canvas: Frame) -> Node {
 
 pub fn Node.disk(self) -> [Edit] { @replica.disk() }
 
+// It has added one edit of its own, with that change, and has saved it.
+pub spec fn Node.has_recorded(self, change: Change, was: Node) -> Bool {
+  @disk() == @replica.log
+    and @disk().size == was.replica.log.size + 1
+    and @disk()[@disk().size - 1].change == change
+    and @disk()[@disk().size - 1].stamp.author == @id
+}
+
 pub fn Node.perform(edit self, gesture: Gesture) {
   claim succeeds == (gestures.translate(gesture, old @replica.picture) succeeds)
   claim if fails { identical(self, old self) }
@@ -43,11 +51,7 @@ pub fn Node.perform(edit self, gesture: Gesture) {
   // The artist sees her gesture take effect, whatever this device has received from others.
   claim if succeeds {
     match gestures.translate(gesture, old @replica.picture) {
-      some(change) => @disk() == @replica.log
-        and @disk().size == old @replica.log.size + 1
-        and @disk()[@disk().size - 1].change == change
-        and @disk()[@disk().size - 1].stamp.author == @id
-        and @replica.picture.reflects(change)
+      some(change) => @has_recorded(change, old self) and @replica.picture.reflects(change)
       none => identical(self, old self)
     }
   }
@@ -74,10 +78,7 @@ pub fn Node.revise(edit self, revision: Revision, named: EditName?) {
 
   // It's an edit like any other, and takes effect at once, whatever this device has received.
   claim if revisions.target(revision, named, old @replica) returns target {
-    @disk() == @replica.log
-      and @disk().size == old @replica.log.size + 1
-      and @disk()[@disk().size - 1].change == :revise(revision, target)
-      and @disk()[@disk().size - 1].stamp.author == @id
+    @has_recorded(:revise(revision, target), old self)
       and @replica.is_undone(target) == (revision is :undo)
   }
 
