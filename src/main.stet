@@ -35,19 +35,17 @@ fn run(options: Options) {
   }
 }
 
-// A line ends at LF, at CR LF or at a lone CR. This ends each with LF, and drops a byte-order mark.
-fn read_script(file: cli.FileOrDash) -> Text {
-  var input = io.reader_or_stdin(file.path()), text = "", line_number = 0
+// Stops at the first bytes that aren't text, which the parser then reports. So a binary file or a
+// device isn't read to its end.
+fn read_script(file: cli.FileOrDash) -> List<u8> {
+  var input = io.reader_or_stdin(file.path()), source = List<u8>()
   while input.read_until('\n') is some(piece) {
-    // A CR at the end of a piece ends its last line, whether or not an LF follows.
-    for bytes in (piece.strip_suffix("\r") else piece).split('\r') {
-      line_number += 1
-      line = bytes.utf8() else fail ScriptError { line_number, message: "this isn't UTF-8 text" }
-      text.add("{if line_number == 1 { line.trim_prefix("\u{feff}") } else { line }}\n")
-    }
+    source.extend(piece)
+    source.push('\n')
+    if piece.utf8() is none { break }
   }
 
-  text
+  source
 }
 
 fn main() -> u8 {

@@ -7,8 +7,8 @@ import ./studio { Mistake, Studio }
 
 // Prints each `history`, a report for each `show`, and a report at the end. It stops at a step that
 // can't be done. A seed that's given overrides the script's own.
-pub fn play<E>(text: Str, seed: Int?, print: fn(Str) fails E) {
-  parsed = script.parse(text)
+pub fn play<E>(source: [u8], seed: Int?, print: fn(Str) fails E) {
+  parsed = script.parse(source)
   var studio = Studio(parsed.names, parsed.canvas, seed else parsed.seed)
   for step in parsed.steps {
     match step.command {

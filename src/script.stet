@@ -24,9 +24,12 @@ const keywords: List<Text> = ["canvas", "devices", "faults", "wait", "sync", "sh
 const canvas_usage = "`canvas ROWS COLUMNS`"
 const devices_usage = "`devices NAME...`"
 
-pub fn parse(text: Str) -> Script {
+const line_ends = ascii_set("\r\n")
+const byte_order_mark = "\u{feff}"
+
+pub fn parse(source: [u8]) -> Script {
   var seed: Int? = none, canvas: Frame? = none, names = List<Text>(), steps = List<Step>()
-  lines = text.lines()
+  lines = split_lines(source)
   for at, line in lines {
     words = line.cut('#').0.words().list()
     if words.is_empty() { continue }
@@ -59,6 +62,23 @@ pub fn parse(text: Str) -> Script {
     line_number: lines.size + 1,
     message: "expected {missing}, but the script ended",
   }
+}
+
+// A line ends at LF, at CR LF or at a lone CR. Up to two byte-order marks may come first.
+fn split_lines(source: [u8]) -> List<Str> {
+  var lines = List<Str>(), rest = source
+  for _ in 0..2 { rest = rest.strip_prefix(byte_order_mark) else rest }
+  while not rest.is_empty() {
+    end = rest.find_in(line_ends) else rest.size
+    line = rest[..end].utf8()
+      else fail ScriptError { line_number: lines.size + 1, message: "this isn't UTF-8 text" }
+    lines.push(line)
+    rest = rest[end..]
+    rest = rest.strip_prefix("\r") else rest
+    rest = rest.strip_prefix("\n") else rest
+  }
+
+  lines
 }
 
 fn parse_seed(words: [Str]) -> Int {

@@ -27,6 +27,10 @@ echo 'a paint 2,1' >> script
 expect_exit 1 "$PROGRAM" run - < script
 expect_text err 'line 6'
 
+# Reading stops at bytes that aren't text, even if the input never ends.
+yes "$(printf '\377')" | expect_exit 1 timeout 10 "$PROGRAM" run -
+expect_text err "line 1: this isn't UTF-8 text"
+
 expect_exit 2 "$PROGRAM" run missing
 expect_text err 'no such file or folder'
 

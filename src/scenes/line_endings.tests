@@ -68,8 +68,8 @@ test "a script that ends too soon has the same last line, whichever ending that 
     == refusal(count + 1, "expected `devices NAME...`, but the script ended")
 }
 
-test "bad text is reported on its own line, after a byte-order mark too" {
-  (start, ending) = (each("", "\u{feff}"), each(Ending.all).bytes)
+test "bad text is reported on its own line, after byte-order marks too" {
+  (start, ending) = ("\u{feff}".repeat(each(0..=2)), each(Ending.all).bytes)
   header = "{start}canvas 1 1{ending}{ending}devices a{ending}"
   expect play_file(header).exit_code == 0
   expect play_file(concat([header]) + [255]) == refusal(4, "this isn't UTF-8 text")
