@@ -178,8 +178,8 @@ fn parse_gesture(words: [Str]) -> Gesture {
   match words {
     ["paint", _, ..] => :draw(:filled, words[1..].map(parse_block))
     ["erase", _, ..] => :draw(:blank, words[1..].map(parse_block))
-    ["fill", spot] => :flood(:filled, parse_spot(spot))
-    ["clear", spot] => :flood(:blank, parse_spot(spot))
+    ["fill", spot] => :flood(:filled, read_corner(spot).spot())
+    ["clear", spot] => :flood(:blank, read_corner(spot).spot())
     ["flip", "horizontal"] => :turn(:flip_horizontal)
     ["flip", "vertical"] => :turn(:flip_vertical)
     ["rotate", "right"] => :turn(:rotate_right)
@@ -208,44 +208,59 @@ table gesture_usage(verb: Str?) -> Str {
   else            => "paint, erase, fill, clear, flip, rotate, crop, resize, fit, undo, redo, history, offline, online, crash or restart"
 }
 
-fn parse_crop(word: Str) -> Crop {
-  // A slip may put a corner too far out to be a Spot. Its size is still the mistake to report.
-  block = parse_block(word) catch e {
-    if measure(word) is some((rows, columns)) and to_extent(rows, columns) is none {
-      fail TooLarge {}
-    }
+// A row's or a column's number, as it's written. The value is none if it isn't an Int.
+data Numeral { word: Str, value: Int? }
 
-    fail e
-  }
+// A spot as it's written. Its mistakes aren't reported as it's read, since a crop's size comes
+// first.
+data Corner { word: Str, row: Numeral, column: Numeral? }
 
-  Crop.of(block) else fail TooLarge {}
+fn read_numeral(word: Str) -> Numeral { Numeral { word, value: word.to_int() } }
+
+fn read_corner(word: Str) -> Corner {
+  (row, column) = word.cut(',')
+  Corner { word, row: read_numeral(row), column: column.map(read_numeral) }
 }
 
-// Counts the rows and the columns of ROW,COLUMN:ROW,COLUMN, even if its numbers don't fit an Int.
-fn measure(word: Str) -> (Integer, Integer)? {
-  (from, some(to)) = word.cut(':') else return none
-  (from_row, some(from_column)) = from.cut(',') else return none
-  (to_row, some(to_column)) = to.cut(',') else return none
-  (try count_between(from_row, to_row), try count_between(from_column, to_column))
-}
-
-fn count_between(from: Str, to: Str) -> Integer? {
-  (try Integer.parse_decimal(from)).sub(try Integer.parse_decimal(to)).abs().add_int(1)
+// A block of one spot has it for both corners.
+fn read_corners(word: Str) -> (Corner, Corner) {
+  (from, to) = word.cut(':')
+  (read_corner(from), read_corner(to else from))
 }
 
 fn parse_block(word: Str) -> Block {
-  (from, to) = word.cut(':')
-  Block { from: parse_spot(from), to: parse_spot(to else from) }
+  (from, to) = read_corners(word)
+  Block { from: from.spot(), to: to.spot() }
 }
 
-fn parse_spot(word: Str) -> Spot {
-  (row, some(column)) = word.cut(',') else fail Expected { wanted: "ROW,COLUMN", found: word }
-  Spot { row: parse_position(row), column: parse_position(column) }
+// A crop that's too large is refused for that, even if a slip has put a corner too far out as well.
+fn parse_crop(word: Str) -> Crop {
+  (from, to) = read_corners(word)
+  if span(from.row, to.row) is some(rows) and span(from.column, to.column) is some(columns) {
+    if not can_show(rows, columns) { fail TooLarge {} }
+  }
+
+  Crop.of(Block { from: from.spot(), to: to.spot() }) else fail TooLarge {}
 }
 
-fn parse_position(word: Str) -> Position {
-  if word.to_int() is some(number) and Position.of(number) is some(position) { return position }
-  fail Expected { wanted: "the number of a row or a column", found: word }
+// Counts the rows or the columns from one number to another, up to the largest Int.
+fn span(from: Numeral?, to: Numeral?) -> Int? {
+  (a, b) = (try from, try to)
+
+  // Big integers are slow, and short numbers don't need them.
+  if max(a.word.size, b.word.size) < 18 { return ((try a.value) - (try b.value)).abs() + 1 }
+  difference = (try Integer.parse_decimal(a.word)).sub(try Integer.parse_decimal(b.word))
+  difference.abs().add_int(1).to_int() else Int.max_value()
+}
+
+fn Corner.spot(self) -> Spot {
+  column = @column else fail Expected { wanted: "ROW,COLUMN", found: @word }
+  Spot { row: @row.position(), column: column.position() }
+}
+
+fn Numeral.position(self) -> Position {
+  if @value is some(number) and Position.of(number) is some(position) { return position }
+  fail Expected { wanted: "the number of a row or a column", found: @word }
 }
 
 fn parse_extent(rows: Str, columns: Str) -> Extent {
