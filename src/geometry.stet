@@ -6,6 +6,7 @@ pub const reach = 1_000_000_000
 
 // The most cells that a picture may show. Hidden paint doesn't count.
 pub const max_cells = 1_000_000
+pub const size_rule = "a picture may show at most a million cells"
 
 pub fn can_show(rows: Int, columns: Int) -> Bool { i128(rows) * columns <= max_cells }
 

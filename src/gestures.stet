@@ -2,7 +2,7 @@
 import ./bounds
 import ./edits { Change, Ink }
 import ./flood
-import ./geometry { Cell, Extent, Frame, Side, Spot, Turn, View, can_show }
+import ./geometry { Cell, Extent, Frame, Side, Spot, Turn, View, can_show, size_rule }
 import ./picture { Picture }
 import ./sweep
 
@@ -34,7 +34,7 @@ pub table Refusal | message: Str {
   not_visible     | "that's outside the picture that this device shows"
   off_the_sheet   | "that's over a billion cells from where the picture began"
   nothing_to_fit  | "can't fit: this device has no filled cell"
-  too_far_apart   | "can't fit: a picture may show at most a million cells"
+  too_far_apart   | "can't fit: {size_rule}"
 }
 
 pub spec fn Block.has(self, spot: Spot) -> Bool {

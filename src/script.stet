@@ -1,7 +1,7 @@
 // Reads the scripts that drive a simulation. README.md lists their commands.
 import big { Integer }
 import ./edits { DeviceId, Revision }
-import ./geometry { Extent, Frame, Position, Side, Spot, can_show }
+import ./geometry { Extent, Frame, Position, Side, Spot, can_show, size_rule }
 import ./gestures { Block, Crop, Gesture }
 import ./network { Faults, Percent, Ticks }
 import ./revisions { EditName, EditNumber }
@@ -46,7 +46,7 @@ pub fn parse(source: [u8]) -> Script {
     } catch e {
       message: Text = match e {
         Expected(bad) => "expected {bad.wanted}, but found `{bad.found}`"
-        TooLarge(_) => "a picture may show at most a million cells"
+        TooLarge(_) => size_rule
       }
 
       fail ScriptError { line_number: at + 1, message }
@@ -161,7 +161,10 @@ fn parse_event(words: [Str], names: [Text]) -> Event {
     [verb] if Revision.from_name(verb) is some(revision) => :revise(revision, none)
     [verb, author, number] if Revision.from_name(verb) is some(revision) =>
       :revise(revision, parse_edit_name(author, number, names))
-    else => :perform(parse_gesture(words))
+    else => {
+      if parse_gesture(words) is some(gesture) { return :perform(gesture) }
+      fail Expected { wanted: device_step_usage(words.first()), found: words.join(" ") }
+    }
   }
 }
 
@@ -174,7 +177,8 @@ fn parse_edit_name(name: Str, digits: Str, names: [Text]) -> EditName {
   fail Expected { wanted: "an edit's number, from 1 to a billion", found: digits }
 }
 
-fn parse_gesture(words: [Str]) -> Gesture {
+// Returns none if the words don't have the form of any gesture.
+fn parse_gesture(words: [Str]) -> Gesture? {
   match words {
     ["paint", _, ..] => :draw(:filled, words[1..].map(parse_block))
     ["erase", _, ..] => :draw(:blank, words[1..].map(parse_block))
@@ -188,11 +192,12 @@ fn parse_gesture(words: [Str]) -> Gesture {
     ["crop", block] => :crop(parse_crop(block))
     ["resize", rows, columns] => :resize(parse_extent(rows, columns))
     ["fit"] => :fit
-    else => fail Expected { wanted: gesture_usage(words.first()), found: words.join(" ") }
+    else => none
   }
 }
 
-table gesture_usage(verb: Str?) -> Str {
+// What may follow a device's name.
+table device_step_usage(verb: Str?) -> Str {
   some("paint")   => "`paint BLOCK...`"
   some("erase")   => "`erase BLOCK...`"
   some("fill")    => "`fill ROW,COLUMN`"
