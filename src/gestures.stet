@@ -30,11 +30,11 @@ pub type Gesture =
   | resize(Extent)  // The screen's top left corner stays where it is.
   | fit             // Crops to the filled cells, visible or hidden.
 
-pub table Refusal | message: Str {
-  not_visible     | "that's outside the picture that this device shows"
-  off_the_sheet   | "that's over a billion cells from where the picture began"
-  nothing_to_fit  | "can't fit: this device has no filled cell"
-  too_far_apart   | "can't fit: {size_rule}"
+pub table GestureRefusal | message: Str {
+  not_visible            | "that's outside the picture that this device shows"
+  off_the_sheet          | "that's over a billion cells from where the picture began"
+  nothing_to_fit         | "can't fit: this device has no filled cell"
+  too_far_apart          | "can't fit: {size_rule}"
 }
 
 pub spec fn Block.has(self, spot: Spot) -> Bool {
@@ -114,7 +114,7 @@ pub fn translate(gesture: Gesture, seen: Picture) -> Change? {
   match gesture {
     :draw(ink, blocks) => :stroke(ink, Frozen.of(cells_under(blocks, seen.view)))
     :flood(ink, spot) => {
-      if not seen.view.shows(spot) { fail Refusal.not_visible }
+      if not seen.view.shows(spot) { fail GestureRefusal.not_visible }
       start = cell_under(spot, seen.view)
       if seen.ink_at(start) == ink { return none }
       :stroke(ink, Frozen.of(flood.region(seen, start)))
@@ -126,8 +126,8 @@ pub fn translate(gesture: Gesture, seen: Picture) -> Change? {
       :reframe(frame_under(block, seen.view))
     }
     :fit => {
-      filled = bounds.of_filled_cells(seen) else fail Refusal.nothing_to_fit
-      :reframe(filled.to_frame() else fail Refusal.too_far_apart)
+      filled = bounds.of_filled_cells(seen) else fail GestureRefusal.nothing_to_fit
+      :reframe(filled.to_frame() else fail GestureRefusal.too_far_apart)
     }
   }
 }
@@ -144,7 +144,9 @@ pub spec fn is_resized(view: View, was: View, rows: Side, columns: Side) -> Bool
     and every cell: Cell { view.spot_of(cell) == was.spot_of(cell) }
 }
 
-fn cell_under(spot: Spot, view: View) -> Cell { view.cell_at(spot) else fail Refusal.off_the_sheet }
+fn cell_under(spot: Spot, view: View) -> Cell {
+  view.cell_at(spot) else fail GestureRefusal.off_the_sheet
+}
 
 fn frame_under(block: Block, view: View) -> Frame {
   proved require block.fits_a_screen()
@@ -164,7 +166,7 @@ fn cells_under(blocks: [Block], view: View) -> List<Cell> {
 
   var frames = List<Frame>()
   for block in blocks {
-    if not view.shows(block.from) or not view.shows(block.to) { fail Refusal.not_visible }
+    if not view.shows(block.from) or not view.shows(block.to) { fail GestureRefusal.not_visible }
     proof product_grows(block.rows(), block.columns(), view.rows(), view.columns())
     frames.push(frame_under(block, view))
   }

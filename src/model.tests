@@ -3,12 +3,12 @@
 import random
 import ./edits { Ink }
 import ./geometry { Frame, Turn }
-import ./gestures { Refusal }
+import ./gestures { GestureRefusal }
 import ./network { Faults }
 import ./paper { Deed, Grid, Paper, mirrored, rectangle, rotated }
 import ./puzzle { Puzzle }
 import ./report
-import ./revisions { CannotRevise }
+import ./revisions { RevisionRefusal }
 import ./script
 import ./studio { Studio }
 
@@ -316,8 +316,10 @@ fn play_on_both(next: Move, id: Int, edit studio: Studio, edit diary: List<Entry
       diary.push(Entry { time: latest + 1, author: id, number, deed })
     }
     :changes_nothing => studio.run(action)
-    :cannot_revise => { expect studio.run(action) fails CannotRevise { .. } }
-    :cannot_fit => { expect studio.run(action) fails Refusal.nothing_to_fit }
+    :cannot_revise => { expect studio.run(action) fails RevisionRefusal { .. } }
+    :cannot_fit => {
+      expect studio.run(action) fails GestureRefusal.nothing_to_fit
+    }
   }
 }
 

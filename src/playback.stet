@@ -1,9 +1,9 @@
 // Runs a script on a simulated studio.
-import ./gestures { Refusal }
+import ./gestures { GestureRefusal }
 import ./report
-import ./revisions { CannotRevise }
+import ./revisions { RevisionRefusal }
 import ./script { ScriptError }
-import ./studio { Mistake, Studio }
+import ./studio { DeviceRefusal, Studio }
 
 // Prints each `history`, a report for each `show`, and a report at the end. It stops at a step that
 // can't be done. A seed that's given overrides the script's own.
@@ -16,9 +16,9 @@ pub fn play<E>(source: [u8], seed: Int?, print: fn(Str) fails E) {
       :history(id) => print(report.of_history(studio, id) + "\n")
       :act(action) => studio.run(action) catch e {
         message: Text = match e {
-          Refusal(refusal) => refusal.message
-          CannotRevise(refused) => "can't {refused.revision.name}: {refused.obstacle.message}"
-          Mistake(mistake) => mistake.message
+          DeviceRefusal(refusal) => refusal.message
+          GestureRefusal(refusal) => refusal.message
+          RevisionRefusal(refusal) => refusal.message()
         }
 
         fail ScriptError { line_number: step.line_number, message }

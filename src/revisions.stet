@@ -15,7 +15,9 @@ pub table Obstacle | message: Str {
   already_stands   | "that edit stands already"
 }
 
-pub data CannotRevise { revision: Revision, obstacle: Obstacle }
+pub data RevisionRefusal { revision: Revision, obstacle: Obstacle }
+
+pub fn RevisionRefusal.message(self) -> Text { "can't {@revision.name}: {@obstacle.message}" }
 
 pub fn target(revision: Revision, named: EditName?, seen: Replica) -> Stamp {
   spec owner = seen.ledger.picks.owner
@@ -56,16 +58,17 @@ pub fn target(revision: Revision, named: EditName?, seen: Replica) -> Stamp {
   if named is some(name) { return named_target(revision, name, seen) }
 
   proof picks.redo_picks_the_last_undo(seen.ledger.picks, seen.disk(), verdicts)
-  seen.ledger.picks.next(revision) else fail CannotRevise { revision, obstacle: :nothing_to_pick }
+  seen.ledger.picks.next(revision)
+    else fail RevisionRefusal { revision, obstacle: :nothing_to_pick }
 }
 
 fn named_target(revision: Revision, name: EditName, seen: Replica) -> Stamp {
   known = seen.ledger.find(seen.disk(), name.author, name.number)
-    else fail CannotRevise { revision, obstacle: :not_here }
-  if not known.is_drawing() { fail CannotRevise { revision, obstacle: :not_a_drawing } }
+    else fail RevisionRefusal { revision, obstacle: :not_here }
+  if not known.is_drawing() { fail RevisionRefusal { revision, obstacle: :not_a_drawing } }
   match (revision, seen.is_undone(known.stamp)) {
-    (:undo, true) => fail CannotRevise { revision, obstacle: :already_undone }
-    (:redo, false) => fail CannotRevise { revision, obstacle: :already_stands }
+    (:undo, true) => fail RevisionRefusal { revision, obstacle: :already_undone }
+    (:redo, false) => fail RevisionRefusal { revision, obstacle: :already_stands }
     else => known.stamp
   }
 }

@@ -23,9 +23,9 @@ pub type Action =
   | wait(Ticks)
   | sync  // Waits until the connected devices have the same edits, and have saved them.
 
-pub table Mistake   | message: Str {
-  device_is_down    | "that device has crashed, so restart it first"
-  device_is_running | "that device is already running"
+pub table DeviceRefusal | message: Str {
+  device_is_down        | "that device has crashed, so restart it first"
+  device_is_running     | "that device is already running"
 }
 
 pub data Device { name: Text, node: Node, is_running: Bool = true, is_online: Bool = true }
@@ -133,8 +133,9 @@ pub spec fn has_caught_up(node: Node, peer: Node) -> Bool {
 fn Studio.handle(edit self, id: DeviceId, event: Event) {
   edit device = @devices[id]
   match event {
-    :perform(_) | :revise(_, _) | :crash if not device.is_running => fail Mistake.device_is_down
-    :restart if device.is_running => fail Mistake.device_is_running
+    :perform(_) | :revise(_, _) | :crash if not device.is_running =>
+      fail DeviceRefusal.device_is_down
+    :restart if device.is_running => fail DeviceRefusal.device_is_running
     :perform(gesture) => device.node.perform(gesture)
     :revise(revision, named) => device.node.revise(revision, named)
     :go_offline => device.is_online = false

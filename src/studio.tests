@@ -110,8 +110,8 @@ test "any two of many devices can sync in a storm while the rest are away" {
 
 test "a crashed device does nothing until it's restarted" {
   var studio = three_devices(1)
-  expect studio.run(:on(0, :restart)) fails Mistake.device_is_running
+  expect studio.run(:on(0, :restart)) fails DeviceRefusal.device_is_running
   studio.run(:on(0, :crash))
-  expect studio.run(:on(0, :crash)) fails Mistake.device_is_down
-  expect studio.run(:on(0, paint(Spot { row: 1, column: 1 }))) fails Mistake.device_is_down
+  expect studio.run(:on(0, :crash)) fails DeviceRefusal.device_is_down
+  expect studio.run(:on(0, paint(Spot { row: 1, column: 1 }))) fails DeviceRefusal.device_is_down
 }
