@@ -1,24 +1,11 @@
 // Translates what the artist does on a screen into a change to the sheet.
+import ./blocks { Block, are_under }
 import ./bounds
 import ./edits { Change, Ink }
 import ./flood
-import ./geometry { Cell, Extent, Frame, Side, Spot, Turn, View, can_show, size_rule }
+import ./geometry { Cell, Extent, Frame, Side, Spot, Turn, View, size_rule }
 import ./picture { Picture }
 import ./sweep
-
-// A rectangle of the screen, by any two opposite corners.
-pub data Block { from: Spot, to: Spot }
-
-pub Block is Shown {
-  fn text(self) -> Text {
-    if @from == @to { "{@from}" } else { "{@from}:{@to}" }
-  }
-}
-
-fn Block.rows(self) -> Int { (@from.row - @to.row).abs() + 1 }
-fn Block.columns(self) -> Int { (@from.column - @to.column).abs() + 1 }
-
-pub fn Block.fits_a_screen(self) -> Bool { can_show(@rows(), @columns()) }
 
 pub type Crop = Block where it.fits_a_screen()
 
@@ -35,11 +22,6 @@ pub table GestureRefusal | message: Str {
   off_the_sheet          | "that's over a billion cells from where the picture began"
   nothing_to_fit         | "can't fit: this device has no filled cell"
   too_far_apart          | "can't fit: {size_rule}"
-}
-
-pub spec fn Block.has(self, spot: Spot) -> Bool {
-  min(@from.row, @to.row) <= spot.row <= max(@from.row, @to.row)
-    and min(@from.column, @to.column) <= spot.column <= max(@from.column, @to.column)
 }
 
 // Returns none for a fill whose spot has its ink already. Its cells weren't chosen by the artist,
@@ -129,12 +111,6 @@ pub fn translate(gesture: Gesture, seen: Picture) -> Change? {
       filled = bounds.of_filled_cells(seen) else fail GestureRefusal.nothing_to_fit
       :reframe(filled.to_frame() else fail GestureRefusal.too_far_apart)
     }
-  }
-}
-
-pub spec fn are_under(cells: [Cell], blocks: [Block], view: View) -> Bool {
-  every cell: Cell {
-    cells.has(cell) == any block in blocks { block.has(view.spot_of(cell)) }
   }
 }
 

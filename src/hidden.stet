@@ -1,6 +1,6 @@
 // Finds the strokes that a crop hides.
-import ./geometry { Cell, Spot, View }
-import ./gestures { Block }
+import ./blocks { Block, blocks_over, covers }
+import ./geometry { Cell }
 import ./picture { Mark, Picture }
 
 // A stroke, and where its hidden cells lie beyond the screen's edges.
@@ -29,10 +29,6 @@ pub fn listing(picture: Picture) -> List<Entry> {
     .map(mark => Entry { mark, blocks: blocks_over(found[mark], picture.view) })
 }
 
-pub spec fn covers(blocks: [Block], spot: Spot) -> Bool {
-  any block in blocks { block.has(spot) }
-}
-
 // Returns the cells outside the frame that each stroke still holds.
 fn strokes(picture: Picture) -> Map<Mark, List<Cell>> {
   claim every cell: Cell, mark: Mark { lists(result, mark, cell) == hides(picture, mark, cell) }
@@ -55,37 +51,4 @@ pub spec fn hides(picture: Picture, mark: Mark, cell: Cell) -> Bool {
 
 spec fn lists(found: Map<Mark, List<Cell>>, mark: Mark, cell: Cell) -> Bool {
   found.get(mark) is some(cells) and cells.has(cell)
-}
-
-pub fn blocks_over(cells: [Cell], view: View) -> List<Block> {
-  claim every cell: Cell { covers(result, view.spot_of(cell)) == cells.has(cell) }
-
-  row_blocks(cells.map(cell => view.spot_of(cell)))
-}
-
-// Puts the spots in reading order, and joins those that are side by side.
-fn row_blocks(take spots: List<Spot>) -> List<Block> {
-  claim every spot: Spot { covers(result, spot) == (old spots).has(spot) }
-  claim every block in result { is_in_one_row(block) }
-
-  spots.sort_by(spot => (spot.row, spot.column))
-  var blocks = List<Block>()
-  for at, spot in spots {
-    invariant every block in blocks { is_in_one_row(block) }
-    invariant every other: Spot { covers(blocks, other) == spots[..at].has(other) }
-
-    if edit blocks.last() is some(last)
-        and last.to.row == spot.row
-        and last.to.column + 1 == spot.column {
-      last.to = spot
-    } else {
-      blocks.push(Block { from: spot, to: spot })
-    }
-  }
-
-  blocks
-}
-
-spec fn is_in_one_row(block: Block) -> Bool {
-  block.from.row == block.to.row and block.from.column <= block.to.column
 }

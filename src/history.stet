@@ -1,8 +1,7 @@
 // What a device's history lists: its drawing edits, and where each lies on its screen.
+import ./blocks { Block, are_under, blocks_over }
 import ./edits { Change, Edit }
-import ./geometry { Cell, Frame, Spot, View }
-import ./gestures { Block }
-import ./hidden { covers }
+import ./geometry { Cell, View }
 
 pub fn drawing_edits(log: [Edit]) -> List<Edit> {
   claim is_permutation(result, log.filter(known => known.is_drawing()))
@@ -13,9 +12,7 @@ pub fn drawing_edits(log: [Edit]) -> List<Edit> {
 
 pub fn places(change: Change, view: View) -> List<Block> {
   // A stroke lists all of its cells, even those that are hidden or covered.
-  claim if change is :stroke(_, cells) {
-    every cell: Cell { covers(result, view.spot_of(cell)) == cells.has(cell) }
-  }
+  claim if change is :stroke(_, cells) { are_under(cells.value, result, view) }
 
   // A frame is one block, from its top left to its bottom right.
   claim if change is :reframe(frame) {
@@ -26,17 +23,8 @@ pub fn places(change: Change, view: View) -> List<Block> {
   }
 
   match change {
-    :stroke(_, cells) => hidden.blocks_over(cells.value, view)
-    :reframe(frame) => [block_over(frame, view)]
+    :stroke(_, cells) => blocks_over(cells.value, view)
+    :reframe(frame) => [Block.of_frame(frame, view)]
     :orient(_) | :revise(_, _) => []
-  }
-}
-
-fn block_over(frame: Frame, view: View) -> Block {
-  a = view.spot_of(Cell { x: frame.left, y: frame.top })
-  b = view.spot_of(Cell { x: frame.right, y: frame.bottom })
-  Block {
-    from: Spot { row: min(a.row, b.row), column: min(a.column, b.column) },
-    to: Spot { row: max(a.row, b.row), column: max(a.column, b.column) },
   }
 }

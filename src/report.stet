@@ -1,6 +1,6 @@
 // Lays out what the command prints.
+import ./blocks { Block }
 import ./edits { DeviceId, Ink, Stamp }
-import ./gestures { Block }
 import ./hidden
 import ./history
 import ./picture { Picture }

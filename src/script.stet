@@ -1,8 +1,9 @@
 // Reads the scripts that drive a simulation. README.md lists their commands.
 import big { Integer }
+import ./blocks { Block }
 import ./edits { DeviceId, Revision }
 import ./geometry { Extent, Frame, Position, Side, Spot, can_show, size_rule }
-import ./gestures { Block, Crop, Gesture }
+import ./gestures { Crop, Gesture }
 import ./network { Faults, Percent, Ticks }
 import ./revisions { EditName, EditNumber }
 import ./studio { Action, Event }

@@ -1,5 +1,5 @@
+import ./blocks { Block }
 import ./geometry { Spot }
-import ./gestures { Block }
 
 const calm = Faults { loss: 0, duplicate: 0, delay: 0, crash: 0 }
 

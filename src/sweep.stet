@@ -2,12 +2,12 @@
 // is only visited once, and the blank space between them isn't visited at all.
 import ./geometry { Cell, Coordinate, Frame, reach }
 
-pub spec fn cover(frames: [Frame], cell: Cell) -> Bool {
+pub spec fn any_frame_has(frames: [Frame], cell: Cell) -> Bool {
   any frame in frames { frame.has(cell) }
 }
 
 pub fn cells_in(take frames: List<Frame>) -> List<Cell> {
-  claim every cell: Cell { result.has(cell) == cover(old frames, cell) }
+  claim every cell: Cell { result.has(cell) == any_frame_has(old frames, cell) }
   claim result.all_distinct(cell => cell)
 
   if frames is [only] { return only.cells() }  // Most strokes are one block.
@@ -16,7 +16,7 @@ pub fn cells_in(take frames: List<Frame>) -> List<Cell> {
   var cells = List<Cell>(), crossing = List<Frame>()
   for at, frame in frames {
     invariant every cell: Cell {
-      cells.has(cell) == (cell.y < top_at(frames, at) and cover(frames[..at], cell))
+      cells.has(cell) == (cell.y < top_at(frames, at) and any_frame_has(frames[..at], cell))
     }
 
     invariant every other: Frame {
@@ -43,7 +43,7 @@ fn add_rows(top: Int, end: Int, edit crossing: List<Frame>, edit cells: List<Cel
   claim cells.all_distinct(cell => cell)
   claim every cell: Cell {
     cells.has(cell)
-      == ((old cells).has(cell) or (top <= cell.y < end and cover(old crossing, cell)))
+      == ((old cells).has(cell) or (top <= cell.y < end and any_frame_has(old crossing, cell)))
   }
 
   claim every frame: Frame {
@@ -55,7 +55,7 @@ fn add_rows(top: Int, end: Int, edit crossing: List<Frame>, edit cells: List<Cel
   while y < end and crossing.min_by(frame => frame.bottom) is some(shortest) {
     invariant every cell: Cell {
       cells.has(cell)
-        == ((old cells).has(cell) or (top <= cell.y < y and cover(old crossing, cell)))
+        == ((old cells).has(cell) or (top <= cell.y < y and any_frame_has(old crossing, cell)))
     }
 
     invariant every frame: Frame {
@@ -66,7 +66,7 @@ fn add_rows(top: Int, end: Int, edit crossing: List<Frame>, edit cells: List<Cel
     for row in y..stop {
       invariant every cell: Cell {
         cells.has(cell)
-          == ((old cells).has(cell) or (top <= cell.y < row and cover(old crossing, cell)))
+          == ((old cells).has(cell) or (top <= cell.y < row and any_frame_has(old crossing, cell)))
       }
 
       add_row(row, crossing, edit cells)
@@ -89,7 +89,7 @@ fn add_row(y: Coordinate, crossing: [Frame], edit cells: List<Cell>) {
   proved require cells.all_distinct(cell => cell) and every cell in cells { cell.y < y }
   claim cells.all_distinct(cell => cell)
   claim every cell: Cell {
-    cells.has(cell) == ((old cells).has(cell) or (cell.y == y and cover(crossing, cell)))
+    cells.has(cell) == ((old cells).has(cell) or (cell.y == y and any_frame_has(crossing, cell)))
   }
 
   var next_x: Int = -reach
@@ -98,7 +98,8 @@ fn add_row(y: Coordinate, crossing: [Frame], edit cells: List<Cell>) {
 
     // The earlier frames' cells in this row are listed, and next_x is just past the last of them.
     invariant every cell: Cell {
-      cells.has(cell) == ((old cells).has(cell) or (cell.y == y and cover(crossing[..at], cell)))
+      cells.has(cell)
+        == ((old cells).has(cell) or (cell.y == y and any_frame_has(crossing[..at], cell)))
     }
 
     invariant every earlier in crossing[..at] { earlier.right < next_x }
