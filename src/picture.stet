@@ -35,20 +35,8 @@ fn outranks(stamp: Stamp, holder: Stamp?) -> Bool {
 pub fn Picture.apply(edit self, next: Edit) {
   // Turns and crops leave all paint alone, hidden or not.
   claim if next.change is not :stroke(_, _) { identical(@marks, old @marks) }
-  claim if next.change is not :orient(_) { @view.orientation == old @view.orientation }
-  claim if next.change is not :reframe(_) { @view.frame == old @view.frame }
 
-  // Whatever the view, a stroke marks its own cells and no others, unless a later one holds them.
-  claim if next.change is :stroke(ink, cells) {
-    every cell: Cell {
-      if cells.has(cell) and outranks(next.stamp, (old @marks).get(cell)?.stamp) {
-        @marks.get(cell) == Mark { ink, stamp: next.stamp }
-      } else {
-        @marks.get(cell) == (old @marks).get(cell)
-      }
-    }
-  }
-
+  // Whatever the view, an edit sets its own parts and no others, unless a later one holds them.
   claim every part: Part {
     if next.change.sets(part) and outranks(next.stamp, (old self).holder(part)) {
       @is_set_by(part, next)

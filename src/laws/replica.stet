@@ -10,9 +10,6 @@ pub proof fn same_edits_make_the_same_picture(a: Replica, b: Replica) {
   require a.canvas == b.canvas
   require every known in a.disk() { b.disk().has(known) }
   require every known in b.disk() { a.disk().has(known) }
-
-  claim a.picture.view == b.picture.view
-  claim every cell: Cell { a.picture.marks.get(cell) == b.picture.marks.get(cell) }
   claim a.picture.agrees_with(b.picture)
 
   the_highest_revision_decides(a)
