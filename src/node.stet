@@ -65,7 +65,7 @@ pub fn Node.perform(edit self, gesture: Gesture) {
   spec before = @replica
   @replica.record(@id, change)
   prove if gesture is :fit and before.has_saved_all() {
-    @replica.picture.is_reframing_of(before.picture)
+    @replica.picture.agrees_on_all_but_frame(before.picture)
   } by {
     replica.a_crop_changes_only_the_frame(before, @replica, @replica.log[before.log.size])
   }

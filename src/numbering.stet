@@ -24,7 +24,7 @@ pub spec fn comes_after(next: Edit, earlier: [Edit]) -> Bool {
   }
 }
 
-// No author has given one number to two different
+// No author has given one number to two different edits, one in each log.
 pub spec fn numbers_match(log: [Edit], other_log: [Edit]) -> Bool {
   every one in log {
     every other in other_log {

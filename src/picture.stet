@@ -138,37 +138,38 @@ pub spec fn Picture.is_fitted_by(self, view: View) -> Bool {
     }
 }
 
-// The same edits hold the paint, hidden or not, and the orientation.
-pub spec fn Picture.is_reframing_of(self, was: Picture) -> Bool {
-  @agrees_on(:orientation, was) and every cell: Cell { @marks.get(cell) == was.marks.get(cell) }
-}
-
 pub spec fn Picture.is_fit_of(self, was: Picture) -> Bool {
-  @is_fitted_by(@view) and @is_reframing_of(was)
+  @is_fitted_by(@view) and @agrees_on_all_but_frame(was)
 }
 
-// An artist would see the same grid in both.
-pub spec fn Picture.looks_like(self, other: Picture) -> Bool {
-  @view == other.view and every cell: Cell {
-    if @view.frame.has(cell) { @ink_at(cell) == other.ink_at(cell) }
-  }
-}
-
-// The same edit holds each cell, hidden or not, and the orientation and the frame.
-pub spec fn Picture.agrees_with(self, other: Picture) -> Bool {
-  @view == other.view
-    and @oriented_by == other.oriented_by
-    and @framed_by == other.framed_by
-    and every cell: Cell { @marks.get(cell) == other.marks.get(cell) }
-}
-
-// The same edit holds the part in both, and has set it the same way.
+// Two pictures agree on a part if the same edit holds it in both, and has set it the same way.
 pub spec fn Picture.agrees_on(self, part: Part, other: Picture) -> Bool {
   match part {
     :cell(cell) => @marks.get(cell) == other.marks.get(cell)
     :orientation =>
       @oriented_by == other.oriented_by and @view.orientation == other.view.orientation
     :frame => @framed_by == other.framed_by and @view.frame == other.view.frame
+  }
+}
+
+// They agree on each cell, hidden or not, on the orientation and on the frame.
+pub spec fn Picture.agrees_on_all(self, other: Picture) -> Bool {
+  @view == other.view
+    and @oriented_by == other.oriented_by
+    and @framed_by == other.framed_by
+    and every cell: Cell { @marks.get(cell) == other.marks.get(cell) }
+}
+
+// They agree on each cell, hidden or not, and on the orientation.
+pub spec fn Picture.agrees_on_all_but_frame(self, other: Picture) -> Bool {
+  @agrees_on(:orientation, other) and every cell: Cell { @marks.get(cell) == other.marks.get(cell) }
+}
+
+// An artist would see the same grid in both. Unlike agreeing, this ignores hidden paint, and which
+// edit holds what.
+pub spec fn Picture.shows_same_grid(self, other: Picture) -> Bool {
+  @view == other.view and every cell: Cell {
+    if @view.frame.has(cell) { @ink_at(cell) == other.ink_at(cell) }
   }
 }
 

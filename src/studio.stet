@@ -86,7 +86,7 @@ pub fn Studio.run(edit self, action: Action) {
   // A fill or a clear that changes nothing on its own screen leaves no trace, so every later step
   // and report is as it would be without it.
   claim if action is :on(id, :perform(:flood(_, _))) {
-    if @devices[id].node.replica.picture.looks_like((old @devices)[id].node.replica.picture) {
+    if @devices[id].node.replica.picture.shows_same_grid((old @devices)[id].node.replica.picture) {
       identical(self, old self)
     }
   }
@@ -127,7 +127,7 @@ pub spec fn have_converged(devices: [Device]) -> Bool {
 
 pub spec fn has_caught_up(node: Node, peer: Node) -> Bool {
   (every known in peer.replica.log { node.disk().has(known) })
-    and node.replica.picture.agrees_with(peer.replica.picture)
+    and node.replica.picture.agrees_on_all(peer.replica.picture)
 }
 
 fn Studio.handle(edit self, id: DeviceId, event: Event) {
@@ -249,7 +249,7 @@ proof fn equal_versions_suffice(studio: Studio, id: DeviceId, peer_id: DeviceId)
 pub fn Studio.replicas_agree(self) -> Bool {
   claim result == every one in @devices {
     every other in @devices {
-      one.node.replica.picture.agrees_with(other.node.replica.picture)
+      one.node.replica.picture.agrees_on_all(other.node.replica.picture)
     }
   }
 

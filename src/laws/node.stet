@@ -63,7 +63,7 @@ pub fn a_redo_reverses_its_undo(edit node: Node, named: EditName?, named_again: 
     name.author == target.author and name.number == target.number
   }
 
-  claim result and node.replica.picture.agrees_with(old node.replica.picture)
+  claim result and node.replica.picture.agrees_on_all(old node.replica.picture)
 
   spec before = node.replica
   node.revise(:undo, named) catch _ { return true }

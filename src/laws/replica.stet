@@ -10,7 +10,7 @@ pub proof fn same_edits_make_the_same_picture(a: Replica, b: Replica) {
   require a.canvas == b.canvas
   require every known in a.disk() { b.disk().has(known) }
   require every known in b.disk() { a.disk().has(known) }
-  claim a.picture.agrees_with(b.picture)
+  claim a.picture.agrees_on_all(b.picture)
 
   the_highest_revision_decides(a)
   the_highest_revision_decides(b)
@@ -33,7 +33,7 @@ pub proof fn the_highest_revision_decides(replica: Replica) {
 pub proof fn only_standing_edits_count(a: Replica, b: Replica) {
   require a.canvas == b.canvas
   require every known: Edit { a.has_standing(known) == b.has_standing(known) }
-  claim a.picture.agrees_with(b.picture)
+  claim a.picture.agrees_on_all(b.picture)
 
   prove every part: Part { a.picture.agrees_on(part, b.picture) } by {
     prove a.picture.is_merged_at(part, a.canvas, a.disk(), a.ledger.verdicts)
@@ -77,7 +77,7 @@ pub proof fn an_undo_spares_other_edits(was: Replica, now: Replica, undo: Edit, 
 pub proof fn a_crop_changes_only_the_frame(was: Replica, now: Replica, crop: Edit) {
   require now.canvas == was.canvas and now.disk() == was.disk() + [crop]
   require crop.change is :reframe(_)
-  claim now.picture.is_reframing_of(was.picture)
+  claim now.picture.agrees_on_all_but_frame(was.picture)
 
   other_verdicts_stay(was, now, crop)
   prove every part: Part { part is :frame or now.picture.agrees_on(part, was.picture) } by {
