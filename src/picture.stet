@@ -84,6 +84,14 @@ pub fn Picture.hand_over(edit self, part: Part, heir: Frozen<Edit>?, canvas: Fra
 }
 
 fn lay_mark(edit marks: Map<Cell, Mark>, cells: [Cell], mark: Mark) {
+  claim every cell: Cell {
+    if cells.has(cell) and outranks(mark.stamp, (old marks).get(cell)?.stamp) {
+      marks.get(cell) == mark
+    } else {
+      marks.get(cell) == (old marks).get(cell)
+    }
+  }
+
   for cell in cells {
     if outranks(mark.stamp, marks.get(cell)?.stamp) { marks[cell] = mark }
   }
