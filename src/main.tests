@@ -45,9 +45,26 @@ pub fn merged(canvas: Str, steps: [Str]) -> List<Text> {
   })
 }
 
+const offline: [u8] = embed "../examples/offline.txt"
 const perahu: [u8] = embed "../examples/perahu.txt"
 
 test "the README's example" {
+  shown = """
+    2 rows, 4 columns, 3 edits
+          1 2 1 2
+      4 | # # # #
+    1 1 | . # . #
+    Outside the crop:
+      phone's edit 1 painted 3,4
+    """
+  expect play_file(offline) == report([
+    "phone: {shown}\n",
+    "tablet: {shown}\n",
+    "Tick 10: the replicas agree. Packets: 30 sent, 3 lost, 1 duplicated. Crashes: 2.",
+  ])
+}
+
+test "the sailboat comes out the same whatever the seed" {
   boat = """
     6 rows, 7 columns, 8 edits
           1 2 3 3
