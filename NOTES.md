@@ -5,8 +5,8 @@
 2. My fill affects only the cells that I saw it cover.
 3. A fill or a clear that changes nothing on my screen changes nothing on any device, then or later.
    Every report is as it would be without that line.
-4. A crop, a resize or a fit changes no paint, and doesn't turn the picture. What it hides is listed,
-   and comes back when the frame grows.
+4. A crop, a resize or a fit changes no paint, and doesn't turn the picture. What it hides is
+   listed, and comes back when the frame grows.
 5. Once a fit is made, my screen shows every filled cell that my device has, and its first and last
    rows and columns each have one.
 6. The clues match the visible grid exactly.
