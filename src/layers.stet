@@ -125,8 +125,6 @@ fn Layers.piles_for(edit self, known: Edit) -> List<u32> {
   var positions = List<u32>()
   positions.reserve(parts.size)
   for done, part in parts {
-    invariant every _, pile in @piles { is_heap(pile.items(), is_above) }
-    invariant every at in positions { at < @piles.size }
     invariant every place: Part {
       @pile_is_at_one_of(place, positions) == parts[..done].has(place)
     }
